@@ -1,0 +1,111 @@
+// Who sided with whom on one input. Versions are known here by their positions on the panel.
+
+// The versions that gave equivalent answers, in ascending order.
+pub type Camp = List<Int>
+
+// A split records every pair, and not just a camp for each version, because a caller's test need
+// not be transitive. With a tolerance, 1.0 may match 1.1 and 1.1 match 1.2, while 1.0 and 1.2
+// differ.
+pub type Split { agreement: List<List<Bool>> }
+  claim every row in @agreement { row.size == @agreement.size }
+  claim every a in 0..@agreement.size {
+    @agreement[a][a] and every b in 0..@agreement.size { @agreement[a][b] == @agreement[b][a] }
+  }
+
+// Two versions agree if `matches` holds both ways round, so that their order on the panel doesn't
+// matter. It's asked once for each ordered pair, and never about a version and itself.
+pub fn Split.new(size: Size, matches: fn(Int, Int) -> Bool) -> Split {
+  claim result.size() == size
+  claim every a in 0..size {
+    every b in 0..size {
+      result.agree(a, b) == (a == b or (matches(a, b) and matches(b, a)))
+    }
+  }
+
+  one_way = List.filled_by(size, a => List.filled_by(size, b => a == b or matches(a, b)))
+  Split {
+    agreement: List.filled_by(
+      size,
+      a => List.filled_by(size, b => one_way[a][b] and one_way[b][a]),
+    ),
+  }
+}
+
+pub fn Split.size(self) -> Size { @agreement.size }
+
+pub fn Split.agree(self, a: Int, b: Int) -> Bool {
+  require 0 <= a < @size(), 0 <= b < @size()
+
+  @agreement[a][b]
+}
+
+pub fn Split.is_unanimous(self) -> Bool {
+  claim result == every a in 0..@size() {
+    every b in 0..@size() { @agree(a, b) }
+  }
+
+  @agreement.all(row => row.all(agrees => agrees))
+}
+
+// Two versions share a camp exactly when they agree. So camps overlap if agreement isn't
+// transitive.
+pub fn Split.camps(self) -> List<Camp> {
+  claim every camp in result { @is_camp(camp) }
+  claim every a in 0..@size() { @has_allies_of(a, result, @size()) }
+
+  var camps = List<Camp>()
+  for a in 0..@size() {
+    invariant every camp in camps { @is_camp(camp) }
+    invariant every done in 0..a { @has_allies_of(done, camps, @size()) }
+
+    for b in 0..@size() {
+      invariant every camp in camps { @is_camp(camp) }
+      invariant every done in 0..a { @has_allies_of(done, camps, @size()) }
+      invariant @has_allies_of(a, camps, b)
+
+      if @agree(a, b) and not share_camp(camps, a, b) { camps.push(@camp_around(a, b)) }
+    }
+  }
+
+  camps
+}
+
+// Starts from two versions that agree, and adds each one that agrees with all the members so far.
+fn Split.camp_around(self, a: Int, b: Int) -> Camp {
+  require 0 <= a < @size(), 0 <= b < @size(), @agree(a, b)
+
+  claim result.has(a) and result.has(b) and @is_camp(result)
+
+  var camp = Camp()
+  for version in 0..@size() {
+    invariant @is_camp(camp)
+    invariant every member in camp { @agree(member, a) and @agree(member, b) }
+    invariant (version <= a or camp.has(a)) and (version <= b or camp.has(b))
+
+    if @agree(version, a) and @agree(version, b) and camp.all(member => @agree(version, member)) {
+      camp.push(version)
+    }
+  }
+
+  camp
+}
+
+pub fn share_camp(camps: [Camp], a: Int, b: Int) -> Bool {
+  camps.any(camp => camp.has(a) and camp.has(b))
+}
+
+// The members are all on the panel, and every two of them agree.
+pub spec fn Split.is_camp(self, members: [Int]) -> Bool {
+  (every a in members { 0 <= a < @size() }) and every a in members {
+    every b in members { @agree(a, b) }
+  }
+}
+
+// Each version before `end` that agrees with this one is in some camp with it.
+pub spec fn Split.has_allies_of(self, version: Int, camps: [Camp], end: Int) -> Bool {
+  0 <= version < @size() and end <= @size() and every ally in 0..end {
+    if @agree(version, ally) {
+      any camp in camps { camp.has(version) and camp.has(ally) }
+    }
+  }
+}
