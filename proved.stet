@@ -1,0 +1,55 @@
+// Laws about the harm that must never happen. This file is only here for its proofs.
+
+import ./ballot
+import ./split { Camp }
+
+// However many relatives give an answer, they add up to no more than one vote.
+pub proof fn relatives_have_one_vote(families: [Int], camp: Camp) {
+  require ballot.is_one_family(families, camp)
+
+  claim ballot.votes(families, camp) <= 1
+
+  at_most_one_voter(families, camp, families.size)
+}
+
+proof fn at_most_one_voter(families: [Int], camp: [Int], end: Int) {
+  require ballot.is_one_family(families, camp), 0 <= end <= families.size
+
+  claim range_list(0, end).count(version => ballot.casts_vote(families, version, camp)) <= 1
+
+  if end > 0 {
+    at_most_one_voter(families, camp, end - 1)
+    prove every version in 0..end {
+      if ballot.casts_vote(families, version, camp) {
+        any member in camp { families.get(member) == families[version] }
+      }
+    }
+
+    prove if ballot.casts_vote(families, end - 1, camp) {
+      every version in range_list(0, end - 1) { not ballot.casts_vote(families, version, camp) }
+    }
+  }
+}
+
+// Nor can a divided family vote on both sides.
+pub proof fn no_family_votes_twice(families: [Int], family: Int, one: Camp, other: Camp) {
+  require every version in one { not other.has(version) }
+
+  claim not (ballot.has_most_of(families, family, one)
+    and ballot.has_most_of(families, family, other))
+}
+
+pub proof fn a_tie_blames_nobody(families: [Int], camps: [Camp], one: Int, other: Int) {
+  require every camp in camps {
+    every version in camp { 0 <= version < families.size }
+  }
+
+  require 0 <= one < other < camps.size
+  require every camp in camps {
+    ballot.votes_for(families, camp) <= ballot.votes_for(families, camps[one])
+  }
+
+  require ballot.votes_for(families, camps[one]) == ballot.votes_for(families, camps[other])
+
+  claim ballot.judge(families, camps) is not :outliers(_)
+}
