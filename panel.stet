@@ -2,7 +2,10 @@
 
 // A version is any value of the caller's, such as a case of a variant or a name. Two versions are
 // relatives if they have the same number in `families`.
-pub type Panel<V: Key + Copy + Owned> { pub readonly versions: List<V>, families: List<Int> }
+pub type Panel<V: Key + Copy + Owned> {
+  pub readonly versions: List<V>,
+  pub readonly families: List<Int>,
+}
   claim @versions.size >= 2 and @families.size == @versions.size
 
 pub type PanelError<V> = too_few_versions | repeated_version(V) | unknown_version(V)
@@ -36,6 +39,8 @@ pub fn Panel.new(versions: [V], related: [List<V>] = []) -> Panel<V> fails Panel
 
   Panel { versions: versions.list(), families: families_of(versions.size, links) }
 }
+
+pub fn Panel.versions_at(self, positions: [Int]) -> List<V> { positions.map(at => @versions[at]) }
 
 // The positions of two versions that share ancestry.
 type Link = (Int, Int)

@@ -14,7 +14,7 @@ pub type Split { agreement: List<List<Bool>> }
 
 // Two versions agree if `matches` holds both ways round, so that their order on the panel doesn't
 // matter. It's asked once for each ordered pair, and never about a version and itself.
-pub fn Split.new(size: Size, matches: fn(Int, Int) -> Bool) -> Split {
+pub fn Split.new(size: Size, matches: pure fn(Int, Int) -> Bool) -> Split {
   claim result.size() == size
   claim every a in 0..size {
     every b in 0..size {

@@ -1,0 +1,52 @@
+// Gathers the inputs that split the same way, and keeps the smallest of each pile.
+
+import ./split { Split }
+
+// An input that the versions disagreed on. Its position counts from 0, in the order that the inputs
+// were given, and its size is by the caller's measure.
+pub data Example<V: Key + Copy + Owned, I: Copy + Owned, O: Copy + Owned> {
+  position: Int,
+  size: Int,
+  input: I,
+  answers: Map<V, O>,
+}
+
+pub data Pile<V: Key + Copy + Owned, I: Copy + Owned, O: Copy + Owned> {
+  positions: List<Int>,
+  smallest: Example<V, I, O>,
+}
+
+pub type Piles<V: Key + Copy + Owned, I: Copy + Owned, O: Copy + Owned> {
+  pub readonly by_split: Map<Split, Pile<V, I, O>>,
+  pub readonly input_count: Int,
+}
+  claim @input_count == @by_split.values().sum(pile => pile.positions.size)
+
+pub fn Piles.new() -> Piles<V, I, O> { Piles { by_split: Map(), input_count: 0 } }
+
+// Of two examples that are the same size, the earlier one is kept.
+pub fn Piles.add(edit self, split: Split, take example: Example<V, I, O>) {
+  claim @input_count == old @input_count + 1
+  claim @by_split.get(split) is some(pile)
+    and if (old @by_split).get(split) is some(before) {
+      pile.positions == before.positions + [(old example).position]
+        and identical(
+          pile.smallest,
+          if (old example).size < before.smallest.size { old example } else { before.smallest },
+        )
+    } else {
+      pile.positions == [(old example).position] and identical(pile.smallest, old example)
+    }
+
+  claim every other: Split {
+    other == split or identical(@by_split.get(other), (old @by_split).get(other))
+  }
+
+  @input_count += 1
+  if edit @by_split.get(split) is some(pile) {
+    pile.positions.push(example.position)
+    if example.size < pile.smallest.size { pile.smallest = example }
+  } else {
+    @by_split[split] = Pile { positions: [example.position], smallest: example }
+  }
+}

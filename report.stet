@@ -1,0 +1,51 @@
+// What a run found, in terms of the caller's own versions.
+
+import ./ballot { Verdict }
+import ./panel { Panel }
+import ./piles { Example, Piles }
+
+pub data Report<V: Key + Copy + Owned, I: Copy + Owned, O: Copy + Owned> {
+  total: Int,
+  agreed: Int,
+  disputed: Int,
+  // The new differences, in the order that they were first seen.
+  disputes: List<Group<V, I, O>>,
+}
+
+// The inputs that split the same way.
+pub data Group<V: Key + Copy + Owned, I: Copy + Owned, O: Copy + Owned> {
+  // Two versions share a camp exactly when their answers are equivalent.
+  camps: List<List<V>>,
+  // The votes for each camp. It's empty if the verdict is :overlap, since none were counted.
+  votes: List<Int>,
+  verdict: Verdict<V>,
+  // Where each of the group's inputs came in the run, counting from 0.
+  positions: List<Int>,
+  smallest: Example<V, I, O>,
+}
+
+pub fn groups_of<V: Key + Copy + Owned, I: Copy + Owned, O: Copy + Owned>(
+  panel: Panel<V>,
+  piles: Piles<V, I, O>,
+) -> List<Group<V, I, O>> {
+  piles.by_split.map((split, pile) => {
+    camps = split.camps()
+    verdict = ballot.judge(panel.families, camps)
+    Group {
+      camps: camps.map(camp => panel.versions_at(camp)),
+      votes: if verdict is :overlap {
+        []
+      } else {
+        camps.map(camp => ballot.votes(panel.families, camp))
+      },
+      verdict: match verdict {
+        :outliers(blamed) => :outliers(panel.versions_at(blamed))
+        :tie => :tie
+        :unconfirmed => :unconfirmed
+        :overlap => :overlap
+      },
+      positions: pile.positions,
+      smallest: pile.smallest,
+    }
+  })
+}

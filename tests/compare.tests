@@ -1,0 +1,90 @@
+import vote { Panel, Poll }
+import ./rows { Version, answer, compare, strangers, with_relatives }
+
+test "inputs are grouped by who sided with whom, whatever the answers were" {
+  report = compare(strangers(), ["aab", "ccc", "aba", "zzy", "abc"])
+  expect (report.total, report.agreed, report.disputed) == (5, 1, 4)
+  expect report.disputes.map(group => group.positions) == [[0, 3], [2], [4]]
+  expect report.disputes[0].camps == [[:legacy, :port], [:rewrite]]
+  expect report.disputes[0].votes == [2, 1]
+  expect report.disputes.map(group => group.verdict)
+    == [:outliers([:rewrite]), :outliers([:port]), :tie]
+}
+
+test "relatives can't outvote the rewrite" {
+  report = compare(with_relatives(), ["aab", "aba", "abc"])
+  expect report.disputes.map(group => group.verdict) == [:tie, :outliers([:port]), :unconfirmed]
+  expect report.disputes[0].votes == [1, 1]
+}
+
+test "a group's example is its smallest input, and the first of those" {
+  report = compare(strangers(), ["aab...", "ccd.", "aba", "eef.", "ggh.."])
+  example = report.disputes[0].smallest
+  expect (example.position, example.size) == (1, 4) and example.input == "ccd."
+  expect example.answers.values() == ['c', 'c', 'd'] and example.answers[:rewrite] == 'd'
+}
+
+test "no inputs make an empty report" {
+  report = compare(strangers(), [])
+  expect (report.total, report.agreed, report.disputed) == (0, 0, 0) and report.disputes.is_empty()
+}
+
+test "the caller's test decides what's equivalent" {
+  rows: List<Text> = ["aba", "abc", "abz"]
+  report = vote.compare(
+    strangers(),
+    rows,
+    run: answer,
+    same: (a, b) => (Int(a) - b).abs() <= 1,
+    size: _ => 0,
+  )
+
+  expect report.agreed == 1
+  expect report.disputes.map(group => group.verdict) == [:overlap, :outliers([:rewrite])]
+  expect report.disputes[0].camps == [[:legacy, :port], [:port, :rewrite]]
+  expect report.disputes[0].votes.is_empty()
+}
+
+test "each version runs once on each input, and may be known by a name" {
+  panel = Panel<Text>.new(["old", "new"])
+  var calls = List<Text>()
+  report = vote.compare(
+    panel,
+    [1, 2],
+    run: (version, n) => {
+      calls.push("{version} {n}")
+      n
+    },
+    same: (a, b) => a == b,
+    size: n => n,
+  )
+
+  expect report.agreed == 2 and calls == ["old 1", "new 1", "old 2", "new 2"]
+}
+
+data Broken {}
+
+fn fragile(version: Version, row: Text) -> u8 {
+  if answer(version, row) == '!' { fail Broken {} }
+  answer(version, row)
+}
+
+test "a failure stops the run, even if every version would fail" {
+  rows: List<Text> = ["aaa", each("aa!", "!!!")]
+  expect vote.compare(
+    strangers(),
+    rows,
+    run: fragile,
+    same: (a, b) => a == b,
+    size: _ => 0,
+  ) fails Broken {}
+}
+
+test "a poll carries on after a failure, without counting that input" {
+  var poll = Poll<Version, Text, u8>.new(strangers())
+  expect poll.add("aaa", fragile, (a, b) => a == b, _ => 0) == :agreed
+  expect poll.add("ab!", fragile, (a, b) => a == b, _ => 0) fails Broken {}
+  expect poll.report().total == 1
+  expect poll.add("abb", fragile, (a, b) => a == b, _ => 0) == :disputed
+  expect poll.report().total == 2 and poll.report().disputes[0].positions == [1]
+}
