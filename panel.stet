@@ -8,9 +8,9 @@ pub type Panel<V: Key + Copy + Owned> {
 }
   claim @versions.size >= 2 and @families.size == @versions.size
 
-pub type PanelError<V> = too_few_versions | repeated_version(V) | unknown_version(V)
+pub type PanelError = too_few_versions | repeated_version(Text) | unknown_version(Text)
 
-PanelError<V: Shown> is Shown {
+PanelError is Shown {
   fn text(self) -> Text {
     match self {
       :too_few_versions => "a panel needs at least two versions"
@@ -22,17 +22,18 @@ PanelError<V: Shown> is Shown {
 
 // Each list in `related` names versions that share ancestry. Lists that have a version in common
 // make one family, and a version that's in no list is a family by itself.
-pub fn Panel.new(versions: [V], related: [List<V>] = []) -> Panel<V> fails PanelError<V> {
+pub fn Panel.new<V: Key + Shown + Copy + Owned>(versions: [V], related: [List<V>] = []) -> Panel<V>
+    fails PanelError {
   // One version would agree with itself on everything, which would look like a pass.
   if versions.size < 2 { fail :too_few_versions }
   for at, version in versions {
-    if versions[..at].has(version) { fail :repeated_version(version) }
+    if versions[..at].has(version) { fail :repeated_version("{version}") }
   }
 
   var links = List<Link>()
   for relatives in related {
     positions = relatives.map(
-      version => versions.find(version) else fail PanelError<V>.unknown_version(version)
+      version => versions.find(version) else fail PanelError.unknown_version("{version}")
     )
     for position in positions { links.push((positions[0], position)) }
   }

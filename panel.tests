@@ -25,8 +25,7 @@ test "a panel with a mistake in it is refused" {
 }
 
 test "a refusal says what's wrong" {
-  expect "{PanelError<Version>.too_few_versions}" == "a panel needs at least two versions"
-  expect "{PanelError<Version>.repeated_version(:a)}" == "a is on the panel twice"
-  expect "{PanelError<Version>.unknown_version(:b)}"
-    == "b is listed as a relative, but isn't on the panel"
+  expect "{PanelError.too_few_versions}" == "a panel needs at least two versions"
+  expect "{PanelError.repeated_version("a")}" == "a is on the panel twice"
+  expect "{PanelError.unknown_version("b")}" == "b is listed as a relative, but isn't on the panel"
 }

@@ -5,11 +5,25 @@ import ./panel { Panel }
 import ./piles { Example, Piles }
 
 pub data Report<V: Key + Copy + Owned, I: Copy + Owned, O: Copy + Owned> {
+  // Each input is counted in exactly one of the three that follow.
   total: Int,
   agreed: Int,
+  waived: Int,
   disputed: Int,
   // The new differences, in the order that they were first seen.
   disputes: List<Group<V, I, O>>,
+  // The differences that waivers accepted, in the same kind of order.
+  accepted: List<Group<V, I, O>>,
+  // One for each waiver, in the order that they were given.
+  waivers: List<WaiverUse>,
+}
+
+// An input counts toward every waiver that it matches, so these can add up to more than `waived`.
+pub data WaiverUse { reason: Text, match_count: Int }
+
+// The reasons of the waivers that matched nothing.
+pub fn Report.unused_waivers(self) -> List<Text> {
+  @waivers.filter(waiver => waiver.match_count == 0).map(waiver => waiver.reason)
 }
 
 // The inputs that split the same way.

@@ -90,7 +90,7 @@ fn Split.camp_around(self, a: Int, b: Int) -> Camp {
   camp
 }
 
-pub fn share_camp(camps: [Camp], a: Int, b: Int) -> Bool {
+fn share_camp(camps: [Camp], a: Int, b: Int) -> Bool {
   camps.any(camp => camp.has(a) and camp.has(b))
 }
 

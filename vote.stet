@@ -10,11 +10,16 @@ import ./panel as panels
 import ./piles { Piles }
 import ./report as reports
 import ./split { Split }
+import ./waivers as waiving { Tracked }
 
 pub type Panel<V: Key + Copy + Owned> = panels.Panel<V>
-pub type PanelError<V> = panels.PanelError<V>
+pub type PanelError = panels.PanelError
 pub type Verdict<V> = ballot.Verdict<V>
 pub type Example<V: Key + Copy + Owned, I: Copy + Owned, O: Copy + Owned> = piles.Example<V, I, O>
+pub type Waiver<V: Key + Copy + Owned, I: Copy + Owned, O: Copy + Owned> = waiving.Waiver<V, I, O>
+pub type WaiverError = waiving.WaiverError
+pub type WaiverProblem = waiving.WaiverProblem
+pub type WaiverUse = reports.WaiverUse
 pub type Group<V: Key + Copy + Owned, I: Copy + Owned, O: Copy + Owned> = reports.Group<V, I, O>
 pub type Report<V: Key + Copy + Owned, I: Copy + Owned, O: Copy + Owned> = reports.Report<V, I, O>
 
@@ -22,30 +27,37 @@ pub type Report<V: Key + Copy + Owned, I: Copy + Owned, O: Copy + Owned> = repor
 // measures an input, so that each group's example can be its smallest.
 //
 // If `run` fails, so does this. To compare how the versions fail, return that as an answer.
-pub fn compare<V: Key + Copy + Owned, I: Copy + Owned, O: Copy + Owned, E>(
+pub fn compare<V: Key + Shown + Copy + Owned, I: Copy + Owned, O: Copy + Owned, E>(
   panel: Panel<V>,
   inputs: [I],
   run: fn(V, I) -> O fails E,
   same: pure fn(O, O) -> Bool,
   size: pure fn(I) -> Int,
-) -> Report<V, I, O> fails E {
-  var poll = Poll<V, I, O>.new(panel)
+  waivers: [Waiver<V, I, O>] = [],
+) -> Report<V, I, O> fails E | WaiverError {
+  var poll = Poll<V, I, O>.new(panel, waivers)
   for input in inputs { _ = poll.add(input, run, same, size) }
   poll.report()
 }
 
-pub type Status = agreed | disputed
+pub type Status = agreed | waived | disputed
 
 // A comparison that takes its inputs one at a time, for when they don't all fit in memory.
 pub type Poll<V: Key + Copy + Owned, I: Copy + Owned, O: Copy + Owned> {
   panel: Panel<V>,
+  waivers: List<Tracked<V, I, O>>,
   total: Int,
   agreed: Int,
+  waived: Piles<V, I, O>,
   disputed: Piles<V, I, O>,
 }
 
-pub fn Poll.new(take panel: Panel<V>) -> Poll<V, I, O> {
-  Poll { panel, total: 0, agreed: 0, disputed: Piles.new() }
+pub fn Poll.new<V: Key + Shown + Copy + Owned, I: Copy + Owned, O: Copy + Owned>(
+  take panel: Panel<V>,
+  waivers: [Waiver<V, I, O>] = [],
+) -> Poll<V, I, O> fails WaiverError {
+  tracked = waivers.map(waiver => Tracked<V, I, O>.new(panel, waiver))
+  Poll { panel, waivers: tracked, total: 0, agreed: 0, waived: Piles.new(), disputed: Piles.new() }
 }
 
 // Runs each version once, in the panel's order, and counts the input. If `run` fails, nothing is
@@ -68,8 +80,14 @@ pub fn Poll.add<V: Key + Copy + Owned, I: Copy + Owned, O: Copy + Owned, E>(
 
   var by_version = Map<V, O>()
   for at, answer in take answers { by_version[@panel.versions[at]] = answer }
-  @disputed.add(split, Example { position, size: size(input), input, answers: by_version })
-  :disputed
+  example = Example { position, size: size(input), input, answers: by_version }
+  if waiving.apply(edit @waivers, split, example) {
+    @waived.add(split, example)
+    :waived
+  } else {
+    @disputed.add(split, example)
+    :disputed
+  }
 }
 
 // Reports on the inputs so far.
@@ -77,7 +95,13 @@ pub fn Poll.report(self) -> Report<V, I, O> {
   Report {
     total: @total,
     agreed: @agreed,
+    waived: @waived.input_count,
     disputed: @disputed.input_count,
     disputes: reports.groups_of(@panel, @disputed),
+    accepted: reports.groups_of(@panel, @waived),
+    waivers: @waivers.map(tracked => WaiverUse {
+      reason: tracked.waiver.reason,
+      match_count: tracked.match_count,
+    }),
   }
 }

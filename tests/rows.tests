@@ -1,8 +1,9 @@
 // A panel for tests, whose inputs spell out what each version answers.
 
-import vote { Panel, Report }
+import vote { Panel, Report, Waiver }
 
 pub type Version = legacy | port | rewrite
+pub type RowWaiver = Waiver<Version, Text, u8>
 
 // In the input "aab...", legacy and port answer 'a', and rewrite answers 'b'.
 pub fn answer(version: Version, row: Text) -> u8 { row[Int(version)] }
@@ -15,6 +16,17 @@ pub fn with_relatives() -> Panel<Version> {
   Panel.new(Version.all, related: [[:legacy, :port]]) catch _ { panic("it's valid") }
 }
 
-pub fn compare(panel: Panel<Version>, rows: [Text]) -> Report<Version, Text, u8> {
-  vote.compare(panel, rows, run: answer, same: (a, b) => a == b, size: row => row.size)
+pub fn compare(
+  panel: Panel<Version>,
+  rows: [Text],
+  waivers: [RowWaiver] = [],
+) -> Report<Version, Text, u8> {
+  vote.compare(
+    panel,
+    rows,
+    run: answer,
+    same: (a, b) => a == b,
+    size: row => row.size,
+    waivers: waivers,
+  )
 }

@@ -1,0 +1,77 @@
+import vote { Example, Panel, Poll, Waiver, WaiverError }
+import ./rows { RowWaiver, Version, answer, compare, strangers }
+
+fn ends_with(example: Example<Version, Text, u8>, suffix: Str) -> Bool {
+  example.input.ends_with(suffix)
+}
+
+// Accepts the rewrite standing alone, on rows with this suffix.
+fn quirk(suffix: Str) -> RowWaiver {
+  Waiver {
+    reason: "quirk {suffix}",
+    camps: [[:rewrite], [:port, :legacy]],
+    covers: ends_with(_, suffix),
+  }
+}
+
+test "an accepted difference is kept apart from a new one that splits the same way" {
+  report = compare(strangers(), ["aab..", "aab!", "aaa!", "ccd.!"], [quirk("!")])
+  expect (report.total, report.agreed, report.waived, report.disputed) == (4, 1, 2, 1)
+  expect report.accepted.map(group => group.positions) == [[1, 3]]
+  expect report.disputes.map(group => group.positions) == [[0]]
+  expect report.accepted[0].smallest.input == "aab!"
+    and report.disputes[0].smallest.input == "aab.."
+  expect report.unused_waivers().is_empty()
+}
+
+test "a waiver for one version doesn't hide another's difference" {
+  report = compare(strangers(), ["abc!", "aba!", "abb!"], [quirk("!")])
+  expect (report.waived, report.disputed) == (0, 3)
+  expect report.unused_waivers() == ["quirk !"]
+}
+
+test "a waiver is unused once its difference is gone, or if there are no inputs" {
+  expect compare(strangers(), ["aaa!", "aab?"], [quirk("!"), quirk("?")]).unused_waivers()
+    == ["quirk !"]
+  expect compare(strangers(), [], [quirk("!")]).unused_waivers() == ["quirk !"]
+}
+
+test "an input that two waivers match is counted once, and uses both" {
+  report = compare(strangers(), ["aab?!", "aab!"], [quirk("!"), quirk("?!")])
+  expect report.waived == 2 and report.unused_waivers().is_empty()
+  expect report.waivers.map(waiver => waiver.match_count) == [2, 1]
+}
+
+fn rewrite_answers_b(example: Example<Version, Text, u8>) -> Bool {
+  example.answers[:rewrite] == 'b'
+}
+
+test "a waiver can insist on the answer that was accepted" {
+  report = compare(strangers(), ["aab", "aac"], [Waiver { ..quirk(""), covers: rewrite_answers_b }])
+  expect report.accepted[0].positions == [0] and report.disputes[0].positions == [1]
+}
+
+test "overlapping camps can be waived, but only with the same version in the middle" {
+  drift = Waiver { ..quirk(""), camps: [[:legacy, :port], [:port, :rewrite]] }
+  var poll = Poll.new(strangers(), [drift])
+  statuses = ["abc", "bac", "ace"].map(
+    row => poll.add(Text(row), answer, (a, b) => (Int(a) - b).abs() <= 1, _ => 0)
+  )
+  expect statuses == [:waived, :disputed, :disputed]
+}
+
+fn refusal(camps: List<List<Version>>) -> Text {
+  panel = Panel<Version>.new([:legacy, :port])
+  _ = compare(panel, [], [Waiver { ..quirk("!"), camps }]) catch WaiverError(error) {
+    return "{error}"
+  }
+
+  "accepted"
+}
+
+test refusal {
+  [[:legacy], [:port]]           => "accepted"
+  [[:legacy, :port], [:rewrite]] => `the waiver "quirk !" names rewrite, which isn't on the panel`
+  [[:legacy]]                    => `the waiver "quirk !" doesn't say which camp port is in`
+  [[:legacy, :port]]             => `the waiver "quirk !" has every version agreeing`
+}

@@ -1,0 +1,99 @@
+// The differences that a team has accepted, and how often each one has turned up.
+
+import ./panel { Panel }
+import ./piles { Example }
+import ./split { Split }
+
+// Accepts an input if the versions split into exactly these camps, and `covers` returns true for
+// it. The camps have to name every version, in any order, so that a waiver for one version's quirk
+// can't hide a bug in another.
+pub data Waiver<V: Key + Copy + Owned, I: Copy + Owned, O: Copy + Owned> {
+  reason: Text,
+  camps: List<List<V>>,
+  covers: fn(Example<V, I, O>) -> Bool,
+}
+
+// A waiver whose camps aren't a disagreement on this panel.
+pub data WaiverError { reason: Text, problem: WaiverProblem }
+pub type WaiverProblem = unknown_version(Text) | missing_version(Text) | no_difference
+
+WaiverError is Shown {
+  fn text(self) -> Text {
+    problem = match @problem {
+      :unknown_version(version) => "names {version}, which isn't on the panel"
+      :missing_version(version) => "doesn't say which camp {version} is in"
+      :no_difference => "has every version agreeing"
+    }
+
+    "the waiver \"{@reason}\" {problem}"
+  }
+}
+
+// A waiver that has been checked against a panel.
+pub type Tracked<V: Key + Copy + Owned, I: Copy + Owned, O: Copy + Owned> {
+  pub readonly waiver: Waiver<V, I, O>,
+  pub readonly split: Split,
+  pub readonly match_count: Int,
+}
+  claim @match_count >= 0
+
+pub fn Tracked.new<V: Key + Shown + Copy + Owned, I: Copy + Owned, O: Copy + Owned>(
+  panel: Panel<V>,
+  take waiver: Waiver<V, I, O>,
+) -> Tracked<V, I, O> fails WaiverError {
+  claim if succeeds { result.match_count == 0 }
+
+  split = split_of(panel, waiver.camps) catch problem {
+    fail WaiverError { reason: waiver.reason, problem }
+  }
+
+  Tracked { waiver, split, match_count: 0 }
+}
+
+fn split_of<V: Key + Shown + Copy + Owned>(panel: Panel<V>, camps: [List<V>]) -> Split
+    fails WaiverProblem {
+  for camp in camps {
+    for version in camp {
+      if not panel.versions.has(version) { fail :unknown_version("{version}") }
+    }
+  }
+
+  for version in panel.versions {
+    if not camps.any(camp => camp.has(version)) { fail :missing_version("{version}") }
+  }
+
+  split = Split.new(panel.versions.size, (a, b) => {
+    camps.any(camp => camp.has(panel.versions[a]) and camp.has(panel.versions[b]))
+  })
+
+  if split.is_unanimous() { fail :no_difference }
+  split
+}
+
+// Says whether any waiver accepts a difference. Each one that does is credited, since a waiver that
+// only overlaps with an earlier one isn't unused.
+pub fn apply<V: Key + Copy + Owned, I: Copy + Owned, O: Copy + Owned>(
+  edit waivers: [Tracked<V, I, O>],
+  split: Split,
+  example: Example<V, I, O>,
+) -> Bool {
+  claim result == any tracked in old waivers { tracked.accepts(split, example) }
+  claim every at, before in old waivers {
+    identical(waivers[at], Tracked { ..before, match_count: waivers[at].match_count })
+      and waivers[at].match_count == before.match_count + Int(before.accepts(split, example))
+  }
+
+  var is_waived = false
+  for edit tracked in waivers {
+    if tracked.split == split and tracked.waiver.covers(example) {
+      tracked.match_count += 1
+      is_waived = true
+    }
+  }
+
+  is_waived
+}
+
+pub spec fn Tracked.accepts(self, split: Split, example: Example<V, I, O>) -> Bool {
+  @split == split and @waiver.covers(example)
+}
