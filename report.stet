@@ -23,7 +23,22 @@ pub data WaiverUse { reason: Text, match_count: Int }
 
 // The reasons of the waivers that matched nothing.
 pub fn Report.unused_waivers(self) -> List<Text> {
+  claim every waiver in @waivers {
+    if waiver.match_count == 0 { result.has(waiver.reason) }
+  }
+
+  claim every reason in result {
+    any waiver in @waivers { waiver.reason == reason and waiver.match_count == 0 }
+  }
+
   @waivers.filter(waiver => waiver.match_count == 0).map(waiver => waiver.reason)
+}
+
+// The three counts make up the total, and the groups hold as many inputs as the counts say.
+pub spec fn Report.adds_up(self) -> Bool {
+  @total == @agreed + @waived + @disputed
+    and @waived == @accepted.sum(group => group.positions.size)
+    and @disputed == @disputes.sum(group => group.positions.size)
 }
 
 // The inputs that split the same way.
@@ -42,6 +57,8 @@ pub fn groups_of<V: Key + Copy + Owned, I: Copy + Owned, O: Copy + Owned>(
   panel: Panel<V>,
   piles: Piles<V, I, O>,
 ) -> List<Group<V, I, O>> {
+  claim result.sum(group => group.positions.size) == piles.input_count
+
   piles.by_split.map((split, pile) => {
     camps = split.camps()
     verdict = ballot.judge(panel.families, camps)

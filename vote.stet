@@ -35,8 +35,15 @@ pub fn compare<V: Key + Shown + Copy + Owned, I: Copy + Owned, O: Copy + Owned, 
   size: pure fn(I) -> Int,
   waivers: [Waiver<V, I, O>] = [],
 ) -> Report<V, I, O> fails E | WaiverError {
+  claim if succeeds { result.total == inputs.size and result.adds_up() }
+
   var poll = Poll<V, I, O>.new(panel, waivers)
-  for input in inputs { _ = poll.add(input, run, same, size) }
+  for done, input in inputs {
+    invariant poll.total == done
+
+    _ = poll.add(input, run, same, size)
+  }
+
   poll.report()
 }
 
@@ -51,6 +58,7 @@ pub type Poll<V: Key + Copy + Owned, I: Copy + Owned, O: Copy + Owned> {
   waived: Piles<V, I, O>,
   disputed: Piles<V, I, O>,
 }
+  claim @total == @agreed + @waived.input_count + @disputed.input_count
 
 pub fn Poll.new<V: Key + Shown + Copy + Owned, I: Copy + Owned, O: Copy + Owned>(
   take panel: Panel<V>,
@@ -69,18 +77,35 @@ pub fn Poll.add<V: Key + Copy + Owned, I: Copy + Owned, O: Copy + Owned, E>(
   same: pure fn(O, O) -> Bool,
   size: pure fn(I) -> Int,
 ) -> Status fails E {
+  claim if succeeds { @total == old @total + 1 } else { identical(self, old self) }
+
   answers = @panel.versions.map(version => run(version, input))
   split = Split.new(answers.size, (a, b) => same(answers[a], answers[b]))
-  position = @total
-  @total += 1
   if split.is_unanimous() {
+    @total += 1
     @agreed += 1
     return :agreed
   }
 
   var by_version = Map<V, O>()
   for at, answer in take answers { by_version[@panel.versions[at]] = answer }
-  example = Example { position, size: size(input), input, answers: by_version }
+  @add_difference(split, Example {
+    position: @total,
+    size: size(input),
+    input,
+    answers: by_version,
+  })
+}
+
+fn Poll.add_difference(edit self, split: Split, take example: Example<V, I, O>) -> Status {
+  claim @total == old @total + 1 and @agreed == old @agreed
+  claim if (old @waivers).any(tracked => tracked.accepts(split, old example)) {
+    result == :waived and identical(@disputed, old @disputed)
+  } else {
+    result == :disputed and identical(@waived, old @waived)
+  }
+
+  @total += 1
   if waiving.apply(edit @waivers, split, example) {
     @waived.add(split, example)
     :waived
@@ -92,6 +117,12 @@ pub fn Poll.add<V: Key + Copy + Owned, I: Copy + Owned, O: Copy + Owned, E>(
 
 // Reports on the inputs so far.
 pub fn Poll.report(self) -> Report<V, I, O> {
+  claim result.total == @total and result.adds_up()
+  claim result.waivers.size == @waivers.size and every at, tracked in @waivers {
+    result.waivers[at].reason == tracked.waiver.reason
+      and result.waivers[at].match_count == tracked.match_count
+  }
+
   Report {
     total: @total,
     agreed: @agreed,
