@@ -3,6 +3,7 @@
 import ./ballot { Verdict }
 import ./panel { Panel }
 import ./piles { Example, Piles }
+import ./summary
 
 pub data Report<V: Key + Copy + Owned, I: Copy + Owned, O: Copy + Owned> {
   // Each input is counted in exactly one of the three that follow.
@@ -32,6 +33,19 @@ pub fn Report.unused_waivers(self) -> List<Text> {
   }
 
   @waivers.filter(waiver => waiver.match_count == 0).map(waiver => waiver.reason)
+}
+
+pub Report<V: Shown, I: Shown, O: Shown> is Shown {
+  fn text(self) -> Text { summary.write(self, summary.literal, summary.literal) }
+}
+
+// The text that a report prints as, for inputs or answers that need a wording of their own.
+pub fn Report.text_by<V: Key + Shown + Copy + Owned, I: Copy + Owned, O: Copy + Owned>(
+  self,
+  show_input: pure fn(I) -> Text,
+  show_answer: pure fn(O) -> Text,
+) -> Text {
+  summary.write(self, show_input, show_answer)
 }
 
 // The three counts make up the total, and the groups hold as many inputs as the counts say.

@@ -1,0 +1,47 @@
+import vote { Panel }
+import ./rows { answer, compare, strangers, with_relatives }
+
+test "a run with no differences takes one line" {
+  expect "{compare(strangers(), ["aaa"])}" == "1 input: 1 agreed, 0 waived, 0 disputed"
+}
+
+test "each group says why nobody is blamed, and text is quoted" {
+  expect "{compare(with_relatives(), ["aab\n\t", "abc"])}" == """
+    2 inputs: 0 agreed, 0 waived, 2 disputed
+
+    Disputed on 1 input: it's a tie, so nobody is blamed
+      smallest: "aab\\n\\x09" (position 0)
+      1 vote: legacy = 97, port = 97
+      1 vote: rewrite = 98
+
+    Disputed on 1 input: only one family backs the leading answer, so nobody is blamed
+      smallest: "abc" (position 1)
+      0 votes: legacy = 97
+      0 votes: port = 98
+      1 vote: rewrite = 99
+    """
+}
+
+test "overlapping camps have no votes, and a caller can word the values" {
+  rows: List<Text> = ["abc"]
+  report = vote.compare(strangers(), rows, answer, (a, b) => (Int(a) - b).abs() <= 1, _ => 0)
+  expect report.text_by(row => row.upper_ascii(), byte => "{Char(byte)}") == """
+    1 input: 0 agreed, 0 waived, 1 disputed
+
+    Disputed on 1 input: the camps overlap, so nobody is blamed
+      smallest: ABC (position 0)
+      camp: legacy = a, port = b
+      camp: port = b, rewrite = c
+    """
+}
+
+test "every outlier is named" {
+  panel = Panel<Int>.new([1, 2, 3, 4])
+  report = vote.compare(panel, [2], (version, n) => max(version, n), (a, b) => a == b, n => n)
+  expect "{report}".contains("Disputed on 1 input: the likely outliers are 3, 4\n")
+}
+
+test "a long input is shown whole" {
+  row = "aab" + "é.".repeat(5000)
+  expect "{compare(strangers(), [row])}".contains("smallest: \"{row}\" (position 0)")
+}
