@@ -1,0 +1,29 @@
+import system { FakeLog, FakeStdout }
+
+test "the demo finds the port's bug, a tie and a stale waiver" {
+  var stdout = FakeStdout.new()
+  code = with Console = edit stdout, Log = FakeLog.new() { main() }
+  expect code == 1
+  expect stdout.out.utf8_lossy() == """
+    7 inputs: 3 agreed, 1 waived, 3 disputed
+
+    Disputed on 2 inputs: the likely outlier is port
+      smallest: "a  b" (position 3)
+      1 vote: legacy = 2, rewrite = 2
+      0 votes: port = 3
+
+    Disputed on 1 input: it's a tie, so nobody is blamed
+      smallest: "up\\ndown" (position 6)
+      1 vote: legacy = 1, port = 1
+      1 vote: rewrite = 2
+
+    Waived on 1 input
+      smallest: "name\\x09age" (position 4)
+      1 vote: legacy = 1, port = 1
+      1 vote: rewrite = 2
+
+    Waiver used on 1 input: tabs now separate words
+    Unused waiver: so do hyphens
+
+    """
+}
