@@ -24,23 +24,9 @@ pub type Piles<V: Key + Copy + Owned, I: Copy + Owned, O: Copy + Owned> {
 
 pub fn Piles.new() -> Piles<V, I, O> { Piles { by_split: Map(), input_count: 0 } }
 
-// Of two examples that are the same size, the earlier one is kept.
 pub fn Piles.add(edit self, split: Split, take example: Example<V, I, O>) {
   claim @input_count == old @input_count + 1
-  claim @by_split.get(split) is some(pile)
-    and if (old @by_split).get(split) is some(before) {
-      pile.positions == before.positions + [(old example).position]
-        and identical(
-          pile.smallest,
-          if (old example).size < before.smallest.size { old example } else { before.smallest },
-        )
-    } else {
-      pile.positions == [(old example).position] and identical(pile.smallest, old example)
-    }
-
-  claim every other: Split {
-    other == split or identical(@by_split.get(other), (old @by_split).get(other))
-  }
+  claim @is_one_more_than(old self, split, old example)
 
   @input_count += 1
   if edit @by_split.get(split) is some(pile) {
@@ -48,5 +34,29 @@ pub fn Piles.add(edit self, split: Split, take example: Example<V, I, O>) {
     if example.size < pile.smallest.size { pile.smallest = example }
   } else {
     @by_split[split] = Pile { positions: [example.position], smallest: example }
+  }
+}
+
+// The example has joined the pile for its split, and no other pile has changed. Of two examples
+// that are the same size, the earlier one is kept.
+pub spec fn Piles.is_one_more_than(
+  self,
+  earlier: Piles<V, I, O>,
+  split: Split,
+  example: Example<V, I, O>,
+) -> Bool {
+  pile = @by_split.get(split) else return false
+  has_joined = if earlier.by_split.get(split) is some(before) {
+    pile.positions == before.positions + [example.position]
+      and identical(
+        pile.smallest,
+        if example.size < before.smallest.size { example } else { before.smallest },
+      )
+  } else {
+    pile.positions == [example.position] and identical(pile.smallest, example)
+  }
+
+  has_joined and every other: Split {
+    other == split or identical(@by_split.get(other), earlier.by_split.get(other))
   }
 }

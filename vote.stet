@@ -105,6 +105,16 @@ fn Poll.add_difference(edit self, split: Split, take example: Example<V, I, O>) 
     result == :disputed and identical(@waived, old @waived)
   }
 
+  claim every at, before in old @waivers {
+    @waivers[at].match_count == before.match_count + Int(before.accepts(split, old example))
+  }
+
+  claim if result == :waived {
+    @waived.is_one_more_than(old @waived, split, old example)
+  } else {
+    @disputed.is_one_more_than(old @disputed, split, old example)
+  }
+
   @total += 1
   if waiving.apply(edit @waivers, split, example) {
     @waived.add(split, example)
