@@ -18,3 +18,11 @@ The spec leaves these open. Each says what the package does today.
 5. A waiver never hides a difference other than the one that we accepted.
 6. A waiver that matched nothing is reported as unused, and one that matched something isn't.
 7. Inputs that split the same way are in one group, and its example is the smallest of them.
+
+## Other rules
+- Groups are listed in the order that they were first seen, and positions count from 0.
+- Camps, their members and the outliers follow the panel's order, which never changes who is blamed.
+- A panel is refused if it has fewer than two versions, has one twice, or lists a relative that isn't on it.
+- An input that several waivers match is waived once, and counts as a use of each of them.
+- A waiver's camps may overlap, to accept a chain of near misses.
+- An input that's given twice is counted twice.
