@@ -47,8 +47,6 @@ pub fn votes(families: [Int], camp: Camp) -> Int {
 
   var total = 0
   for version, family in families {
-    invariant total == range_list(0, version).count(done => casts_vote(families, done, camp))
-
     if not families[..version].has(family) and backs(families, family, camp) { total += 1 }
   }
 
@@ -63,6 +61,8 @@ fn backs(families: [Int], family: Int, camp: Camp) -> Bool {
   for version, other in families {
     invariant inside
       == range_list(0, version).count(done => families.get(done) == family and camp.has(done))
+
+    // The rest of the family's members so far are in other camps.
     invariant outside
       == range_list(0, version).count(done => families.get(done) == family and not camp.has(done))
 

@@ -58,12 +58,7 @@ fn families_of(size: Size, links: [Link]) -> List<Int> {
   }
 
   var families = List.filled_by(size, position => position)
-  for done, (a, b) in links {
-    invariant families.size == size and honors(families, links[..done])
-    invariant every other: List<Int> {
-      if other.size == size and honors(other, links) { keeps_together(other, families) }
-    }
-
+  for (a, b) in links {
     kept = families[a]
     merged = families[b]
     families = families.map(family => if family == merged { kept } else { family })

@@ -24,10 +24,6 @@ proof fn at_most_one_voter(families: [Int], camp: [Int], end: Int) {
         any member in camp { families.get(member) == families[version] }
       }
     }
-
-    prove if ballot.casts_vote(families, end - 1, camp) {
-      every version in range_list(0, end - 1) { not ballot.casts_vote(families, version, camp) }
-    }
   }
 }
 

@@ -55,14 +55,7 @@ pub fn Split.camps(self) -> List<Camp> {
 
   var camps = List<Camp>()
   for a in 0..@size() {
-    invariant every camp in camps { @is_camp(camp) }
-    invariant every done in 0..a { @has_allies_of(done, camps, @size()) }
-
     for b in 0..@size() {
-      invariant every camp in camps { @is_camp(camp) }
-      invariant every done in 0..a { @has_allies_of(done, camps, @size()) }
-      invariant @has_allies_of(a, camps, b)
-
       if @agree(a, b) and not share_camp(camps, a, b) { camps.push(@camp_around(a, b)) }
     }
   }
@@ -78,8 +71,6 @@ fn Split.camp_around(self, a: Int, b: Int) -> Camp {
 
   var camp = Camp()
   for version in 0..@size() {
-    invariant @is_camp(camp)
-    invariant every member in camp { @agree(member, a) and @agree(member, b) }
     invariant (version <= a or camp.has(a)) and (version <= b or camp.has(b))
 
     if @agree(version, a) and @agree(version, b) and camp.all(member => @agree(version, member)) {

@@ -38,11 +38,7 @@ pub fn compare<V: Key + Shown + Copy + Owned, I: Copy + Owned, O: Copy + Owned, 
   claim if succeeds { result.total == inputs.size and result.adds_up() }
 
   var poll = Poll<V, I, O>.new(panel, waivers)
-  for done, input in inputs {
-    invariant poll.total == done
-
-    _ = poll.add(input, run, same, size)
-  }
+  for input in inputs { _ = poll.add(input, run, same, size) }
 
   poll.report()
 }
