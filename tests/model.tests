@@ -1,6 +1,5 @@
 // Compares the package with a slow, plain model, which calls none of its code.
 
-import arrays
 import vote { Example, Panel, Verdict, Waiver }
 
 // With so few versions and answers, the same splits keep coming up.
@@ -111,9 +110,11 @@ test "a report matches the model's" (
   check(rows, related, accepted.filter(one => camps_of(one.like).size > 1))
 }
 
+fn digit(n: Int) -> Answer { Answer.all[n % 3] }
+
 test "every way to answer matches the model, for each shape of ancestry" {
   rows = List.filled_by(243, n => Row {
-    answers: arrays.map([1, 3, 9, 27, 81], place => Answer.all[n / place % 3]),
+    answers: [digit(n), digit(n / 3), digit(n / 9), digit(n / 27), digit(n / 81)],
     size: u8(n * 37 % 11),
   })
 
