@@ -1,121 +1,190 @@
 // Compares the package with a slow, plain model, which calls none of its code.
 
-import vote { Example, Panel, Verdict, Waiver }
+import random
+import vote { Example, Group, Panel, Poll, Status, Verdict, Waiver }
 
-// With so few versions and answers, the same splits keep coming up.
-type Version = a | b | c | d | e
-type Answer = red | green | blue
-data Row { answers: [Answer; 5], size: u8 }
-data Accepted { like: Row, up_to: u8 }
+// A version is an index into a row's answers, which needn't be its position on the panel.
+type Version = Int
+data Row { answers: List<Int>, size: Int }
+data Accepted { like: Row, up_to: Int }
 
-fn sides_with(row: Row, x: Version, y: Version) -> Bool {
-  row.answers[Int(x)] == row.answers[Int(y)]
+// The second isn't transitive, the third may hold only one way round, and by the last, 0 doesn't
+// even match itself, as with a NaN.
+type Equivalence = equal | within_one | at_most | equal_and_not_zero
+
+fn Equivalence.holds(self, x: Int, y: Int) -> Bool {
+  match self {
+    :equal => x == y
+    :within_one => (x - y).abs() <= 1
+    :at_most => x <= y
+    :equal_and_not_zero => x == y and x != 0
+  }
 }
 
-fn splits_alike(one: Row, other: Row) -> Bool {
-  Version.all.all(x => Version.all.all(y => sides_with(one, x, y) == sides_with(other, x, y)))
+data Model {
+  versions: List<Version>,
+  related: List<List<Version>>,
+  same: Equivalence,
+  accepted: List<Accepted> = [],
 }
 
-fn camps_of(row: Row) -> List<List<Version>> {
-  Version.all.group_by(version => row.answers[Int(version)]).values()
+fn Model.sides_with(self, row: Row, x: Version, y: Version) -> Bool {
+  (one, other) = (row.answers[x], row.answers[y])
+  x == y or (@same.holds(one, other) and @same.holds(other, one))
 }
 
-fn family_of(version: Version, related: [(Version, Version)]) -> List<Version> {
+// For each version, those that side with it.
+fn Model.allies(self, row: Row) -> List<List<Version>> {
+  @versions.map(x => @versions.filter(y => @sides_with(row, x, y)))
+}
+
+fn Model.is_agreed(self, row: Row) -> Bool { @allies(row).all(allies => allies == @versions) }
+
+fn Model.overlaps(self, row: Row) -> Bool {
+  Set.of(@allies(row)).keys().sum(allies => allies.size) > @versions.size
+}
+
+// Camps that overlap can be listed in many ways, and the plainest is a camp for each pair.
+fn Model.camps_of(self, row: Row) -> List<List<Version>> {
+  if not @overlaps(row) { return Set.of(@allies(row)).keys() }
+  @versions.flat_map(x => @versions.filter(y => @sides_with(row, x, y)).map(y => [x, y].list()))
+}
+
+fn Model.family_of(self, version: Version) -> List<Version> {
   var found = Set.of([version])
-  for _ in Version.all {
-    for (x, y) in related {
-      if found.has(x) or found.has(y) { found.extend([x, y]) }
+  for _ in @related {
+    for relatives in @related {
+      if relatives.any(relative => found.has(relative)) { found.extend(relatives) }
     }
   }
 
-  found.keys().sorted_by(member => Int(member))
+  found.keys().sorted()
 }
 
-fn votes_of(camp: [Version], related: [(Version, Version)]) -> Int {
-  families = Set.of(camp.map(version => family_of(version, related)))
+fn Model.votes_of(self, camp: [Version]) -> Int {
+  families = Set.of(camp.map(version => @family_of(version)))
   families.count(family => 2 * family.count(member => camp.has(member)) > family.size)
 }
 
-fn verdict_of(row: Row, related: [(Version, Version)]) -> Verdict<Version> {
-  ranked = camps_of(row).sorted_by(camp => -votes_of(camp, related))
-  if votes_of(ranked[0], related) == votes_of(ranked[1], related) { return :tie }
-  if ranked[0].all(version => family_of(ranked[0][0], related).has(version)) { return :unconfirmed }
-  :outliers(Version.all.filter(version => not ranked[0].has(version)))
+fn Model.verdict_of(self, row: Row) -> Verdict<Version> {
+  if @overlaps(row) { return :overlap }
+  ranked = @camps_of(row).sorted_by(camp => -@votes_of(camp))
+  if @votes_of(ranked[0]) == @votes_of(ranked[1]) { return :tie }
+  if ranked[0].all(version => @family_of(ranked[0][0]).has(version)) { return :unconfirmed }
+  :outliers(@versions.filter(version => not ranked[0].has(version)))
 }
 
-fn accepts(accepted: Accepted, row: Row) -> Bool {
-  splits_alike(accepted.like, row) and row.size <= accepted.up_to
+fn Model.accepts(self, accepted: Accepted, row: Row) -> Bool {
+  row.size <= accepted.up_to
+    and @versions.all(
+      x => @versions.all(y => @sides_with(row, x, y) == @sides_with(accepted.like, x, y))
+    )
 }
 
-fn is_up_to(example: Example<Version, Row, Answer>, limit: u8) -> Bool {
-  example.input.size <= limit
+fn Model.status_of(self, row: Row) -> Status {
+  if @is_agreed(row) { return :agreed }
+  if @accepted.any(one => @accepts(one, row)) { :waived } else { :disputed }
 }
 
-fn check(rows: [Row], related: [(Version, Version)], accepted: [Accepted]) {
-  report = vote.compare(
-    Panel.new(Version.all, related.map(((x, y)) => [x, y].list())),
-    rows,
-    run: (version, row) => row.answers[Int(version)],
-    same: (x, y) => x == y,
-    size: row => Int(row.size),
-    waivers: accepted.map(one => Waiver<Version, Row, Answer> {
-      reason: "{one}",
-      camps: camps_of(one.like),
-      covers: is_up_to(_, one.up_to),
-    }),
-  )
+// A waiver for agreement is refused, which waivers.tests covers.
+fn Model.accepting(self, accepted: [Accepted]) -> Model {
+  Model { ..self, accepted: accepted.filter(one => not @is_agreed(one.like)) }
+}
 
-  var waived = List<Int>(), disputed = List<Int>()
+fn answer(version: Version, row: Row) -> Int { row.answers[version] }
+
+fn is_up_to(example: Example<Version, Row, Int>, limit: Int) -> Bool { example.input.size <= limit }
+
+fn check(model: Model, rows: [Row]) {
+  panel = Panel.new(model.versions, model.related)
+  waivers = model.accepted.map(one => Waiver<Version, Row, Int> {
+    reason: "{one}",
+    camps: model.camps_of(one.like),
+    covers: is_up_to(_, one.up_to),
+  })
+
+  report =
+    vote.compare(panel, rows, answer, (x, y) => model.same.holds(x, y), row => row.size, waivers)
+  statuses = rows.map(row => model.status_of(row))
+
+  // A poll says how it counted each input, and ends with the same report.
+  var poll = Poll.new(panel, waivers)
   for at, row in rows {
-    if camps_of(row).size == 1 { continue }
-    if accepted.any(one => accepts(one, row)) { waived.push(at) } else { disputed.push(at) }
+    expect poll.add(row, answer, (x, y) => model.same.holds(x, y), one => one.size) == statuses[at]
   }
 
-  expect report.total == rows.size and report.agreed == rows.count(row => camps_of(row).size == 1)
+  expect poll.report() == report
+
+  all_positions = List.filled_by(rows.size, at => at)
+  waived = all_positions.filter(at => statuses[at] == :waived)
+  disputed = all_positions.filter(at => statuses[at] == :disputed)
+  expect report.total == rows.size and report.agreed == statuses.count(status => status == :agreed)
   expect report.waived == waived.size and report.disputed == disputed.size
   for (groups, positions) in [(report.accepted, waived), (report.disputes, disputed)] {
     expect groups.map(group => group.positions)
-      == positions.group_by(at => camps_of(rows[at])).values()
-    for group in groups {
-      smallest = group.positions.sorted_by(at => rows[at].size)[0]
-      row = rows[smallest]
-      expect group.smallest.position == smallest and group.smallest.input == row
-      expect Version.all.all(
-        version => group.smallest.answers[version] == row.answers[Int(version)]
-      )
-      expect group.camps == camps_of(row) and group.verdict == verdict_of(row, related)
-      expect group.votes == camps_of(row).map(camp => votes_of(camp, related))
-    }
+      == positions.group_by(at => model.allies(rows[at])).values()
+    for group in groups { check_group(model, rows, group) }
   }
 
-  expect report.waivers.map(waiver => waiver.match_count)
-    == accepted.map(one => rows.count(row => accepts(one, row)))
-  expect report.unused_waivers()
-    == accepted.filter(one => not rows.any(row => accepts(one, row))).map(one => "{one}")
+  counts = model.accepted.map(one => ("{one}", rows.count(row => model.accepts(one, row))))
+  expect report.waivers.map(waiver => (waiver.reason, waiver.match_count)) == counts
+  expect report.unused_waivers() == counts.filter(pair => pair.1 == 0).map(pair => pair.0)
 }
 
-type Related = List<(Version, Version)> where it.size <= 4
+fn check_group(model: Model, rows: [Row], group: Group<Version, Row, Int>) {
+  position = group.positions.sorted_by(at => rows[at].size)[0]
+  row = rows[position]
+  answers = Map.of(model.versions, version => (version, row.answers[version]))
+  expect group.smallest == Example { position, size: row.size, input: row, answers }
+  expect group.verdict == model.verdict_of(row)
+  if model.overlaps(row) {
+    expect group.votes.is_empty()
+    expect model.allies(row) == model.versions.map(
+      x => model.versions.filter(y => group.camps.any(camp => camp.has(x) and camp.has(y)))
+    )
+  } else {
+    expect group.camps == model.camps_of(row)
+    expect group.votes == model.camps_of(row).map(camp => model.votes_of(camp))
+  }
+}
+
+// With so few versions and answers, the same splits keep coming up.
+type OneOfFive = a | b | c | d | e
+type Answer = red | green | blue
+data SmallRow { answers: [Answer; 5], size: u8 }
+type Related = List<(OneOfFive, OneOfFive)> where it.size <= 4
+
+fn SmallRow.row(self) -> Row { Row { answers: @answers.map(one => Int(one)), size: @size } }
+
+fn five_versions(related: Related, same: Equivalence) -> Model {
+  Model {
+    versions: [0, 1, 2, 3, 4],
+    related: related.map(((x, y)) => [Int(x), Int(y)].list()),
+    same,
+  }
+}
 
 test "a report matches the model's" (
-  rows: List<Row>,
+  small_rows: List<SmallRow>,
   related: Related,
-  others: List<Accepted>,
+  others: List<(SmallRow, u8)>,
   limit: u8,
 ) {
+  rows = small_rows.map(small => small.row())
+
   // Some waivers are made from the rows, so that they're likely to match.
-  accepted =
-    rows.first_items(2).map(like => Accepted { like, up_to: limit }) + others.first_items(3)
+  accepted = rows.first_items(2).map(like => Accepted { like, up_to: limit })
+    + others.map(((like, up_to)) => Accepted { like: like.row(), up_to })
 
-  // A waiver for agreement is refused, which waivers.tests covers.
-  check(rows, related, accepted.filter(one => camps_of(one.like).size > 1))
+  for same in Equivalence.all {
+    check(five_versions(related, same).accepting(accepted), rows)
+  }
 }
-
-fn digit(n: Int) -> Answer { Answer.all[n % 3] }
 
 test "every way to answer matches the model, for each shape of ancestry" {
   rows = List.filled_by(243, n => Row {
-    answers: [digit(n), digit(n / 3), digit(n / 9), digit(n / 27), digit(n / 81)],
-    size: u8(n * 37 % 11),
+    answers: [1, 3, 9, 27, 81].map(place => n / place % 3),
+    size: n * 37 % 11,
   })
 
   shapes: List<Related> = [
@@ -128,8 +197,40 @@ test "every way to answer matches the model, for each shape of ancestry" {
     [(:a, :b), (:d, :e), (:c, :e), (:b, :d)],
   ]
 
-  check(rows, shapes[each(0..7)], [
-    Accepted { like: rows[1], up_to: 5 },
-    Accepted { like: rows[4], up_to: 255 },
-  ])
+  model = five_versions(shapes[each(0..7)], each(Equivalence.all))
+  accepted = [Accepted { like: rows[1], up_to: 5 }, Accepted { like: rows[4], up_to: 255 }]
+  check(model.accepting(accepted), rows)
+}
+
+// Every version gives the same answer, and then none, one, two or many of them stray from it.
+fn random_answers(edit rng: random.Rng, count: Size) -> List<Int> {
+  kinds = 2 + rng.below(count)
+  var answers = List.filled(count, Int(rng.below(kinds)))
+  for _ in 0..[0, 1, 2, count, 4 * count][rng.below(5)] {
+    answers[rng.below(count)] = rng.below(kinds)
+  }
+
+  answers
+}
+
+test "large panels, long families and many waivers match the model" {
+  count = each(2, 3, 6, 9, 17, 20, 33)
+  same = each(Equivalence.all)
+  var rng = random.new(u64(count * 100 + Int(same) * 10 + each(0..3)))
+  var versions = List.filled_by(count, version => version)
+  rng.shuffle(edit versions)
+  related = List.filled_by(
+    rng.below(5),
+    _ => List.filled_by(rng.below(count / 2 + 2), _ => Int(rng.below(count))),
+  )
+
+  // The rows and waivers draw on the same few answers, so that groups grow and waivers match.
+  pool = List.filled_by(10, _ => Row { answers: random_answers(edit rng, count), size: 0 })
+  rows = List.filled_by(20, _ => Row { ..pool[rng.below(10)], size: rng.below(7) - 3 })
+  accepted = List.filled_by(rng.below(20), _ => Accepted {
+    like: pool[rng.below(10)],
+    up_to: rng.below(7) - 4,
+  })
+
+  check(Model { versions, related, same }.accepting(accepted), rows)
 }
