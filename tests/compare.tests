@@ -47,6 +47,13 @@ test "the caller's test decides what's equivalent" {
   expect report.disputes[0].votes.is_empty()
 }
 
+test "a match that only holds one way round isn't agreement" {
+  rows: List<Text> = ["aab", "baa"]
+  report = vote.compare(strangers(), rows, answer, (a, b) => a <= b, _ => 0)
+  expect report.disputes.map(group => group.verdict)
+    == [:outliers([:rewrite]), :outliers([:legacy])]
+}
+
 test "each version runs once on each input, and may be known by a name" {
   panel = Panel<Text>.new(["old", "new"])
   var calls = List<Text>()
