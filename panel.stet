@@ -7,6 +7,7 @@ pub type Panel<V: Key + Copy + Owned> {
   pub readonly families: List<Int>,
 }
   claim @versions.size >= 2 and @families.size == @versions.size
+  claim are_distinct(@versions)
 
 pub type PanelError = too_few_versions | repeated_version(Text) | unknown_version(Text)
 
@@ -24,6 +25,20 @@ PanelError is Shown {
 // make one family, and a version that's in no list is a family by itself.
 pub fn Panel.new<V: Key + Shown + Copy + Owned>(versions: [V], related: [List<V>] = []) -> Panel<V>
     fails PanelError {
+  claim succeeds
+    == (versions.size >= 2 and are_distinct(versions) and every relatives in related {
+      every version in relatives { versions.has(version) }
+    })
+
+  claim if succeeds {
+    result.versions == versions and unites(result.families, versions, related)
+  }
+
+  // Two versions are only put in one family if the lists leave no choice.
+  claim every other: List<Int> {
+    if succeeds and unites(other, versions, related) { keeps_together(other, result.families) }
+  }
+
   // One version would agree with itself on everything, which would look like a pass.
   if versions.size < 2 { fail :too_few_versions }
   for at, version in versions {
@@ -31,11 +46,17 @@ pub fn Panel.new<V: Key + Shown + Copy + Owned>(versions: [V], related: [List<V>
   }
 
   var links = List<Link>()
-  for relatives in related {
+  for at, relatives in related {
+    invariant every other: List<Int> {
+      if other.size == versions.size {
+        honors(other, links) == unites(other, versions, related[..at])
+      }
+    }
+
     positions = relatives.map(
       version => versions.find(version) else fail PanelError.unknown_version("{version}")
     )
-    for position in positions { links.push((positions[0], position)) }
+    links.append(links_among(positions))
   }
 
   Panel { versions: versions.list(), families: families_of(versions.size, links) }
@@ -45,6 +66,17 @@ pub fn Panel.versions_at(self, positions: [Int]) -> List<V> { positions.map(at =
 
 // The positions of two versions that share ancestry.
 type Link = (Int, Int)
+
+// Links each of these versions to the first.
+fn links_among(positions: [Int]) -> List<Link> {
+  claim every families: List<Int> {
+    honors(families, result) == every a in positions {
+      0 <= a < families.size and every b in positions { families.get(b) == families[a] }
+    }
+  }
+
+  positions.map(position => (positions[0], position))
+}
 
 // Gives each version a family's number, which linked versions share.
 fn families_of(size: Size, links: [Link]) -> List<Int> {
@@ -81,5 +113,22 @@ spec fn keeps_together(other: [Int], families: [Int]) -> Bool {
     every b in 0..families.size {
       if families[a] == families[b] { other[a] == other[b] }
     }
+  }
+}
+
+// Any two versions that are in one of the lists have the same number in `families`.
+spec fn unites<V: Exact + Equal>(families: [Int], versions: [V], related: [List<V>]) -> Bool {
+  families.size == versions.size and every relatives in related {
+    every a in 0..versions.size {
+      every b in 0..versions.size {
+        if relatives.has(versions[a]) and relatives.has(versions[b]) { families[a] == families[b] }
+      }
+    }
+  }
+}
+
+spec fn are_distinct<V: Exact + Equal>(versions: [V]) -> Bool {
+  every at in 0..versions.size {
+    every earlier in 0..at { versions[earlier] != versions[at] }
   }
 }
