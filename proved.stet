@@ -2,6 +2,7 @@
 
 import ./ballot
 import ./split { Camp }
+import ./vote { Example, Panel, Report, Waiver, WaiverError }
 
 // However many relatives give an answer, they add up to no more than one vote.
 pub proof fn relatives_have_one_vote(families: [Int], camp: Camp) {
@@ -48,4 +49,36 @@ pub proof fn a_tie_blames_nobody(families: [Int], camps: [Camp], one: Int, other
   require ballot.votes_for(families, camps[one]) == ballot.votes_for(families, camps[other])
 
   claim ballot.judge(families, camps) is not :outliers(_)
+}
+
+// Generic code is only proved for the functions that it's given, and the demo's are too well
+// behaved: its `same` is ==, and its `run` never fails. These look their results up in their
+// arguments, so that the proofs have to hold for any answers, failures, sizes and matches.
+
+// A version that has no answer here fails. Waivers are known by their positions.
+pub data AnyInput { answers: Map<Int, Int>, size: Int, covered_by: Set<Int> }
+pub data NoResult {}
+
+fn is_covered(example: Example<Int, AnyInput, Int>, waiver: Int) -> Bool {
+  example.input.covered_by.has(waiver)
+}
+
+pub fn compare_anything(
+  panel: Panel<Int>,
+  inputs: [AnyInput],
+  matches: Set<(Int, Int)>,
+  waivers: [(Text, List<List<Int>>)],
+) -> Report<Int, AnyInput, Int> fails NoResult | WaiverError {
+  vote.compare(
+    panel,
+    inputs,
+    run: (version, input) => input.answers.get(version) else fail NoResult {},
+    same: (a, b) => matches.has((a, b)),
+    size: input => input.size,
+    waivers: List.filled_by(waivers.size, at => Waiver<Int, AnyInput, Int> {
+      reason: waivers[at].0,
+      camps: waivers[at].1,
+      covers: is_covered(_, at),
+    }),
+  )
 }
