@@ -1,5 +1,7 @@
 // The versions that are compared, and which of them share ancestry.
 
+import ./split { Split }
+
 // A version is any value of the caller's, such as a case of a variant or a name. Two versions are
 // relatives if they have the same number in `families`.
 pub type Panel<V: Key + Copy + Owned> {
@@ -64,6 +66,34 @@ pub fn Panel.new<V: Key + Shown + Copy + Owned>(versions: [V], related: [List<V>
 
 pub fn Panel.versions_at(self, positions: [Int]) -> List<V> { positions.map(at => @versions[at]) }
 
+// Runs each version once, in order.
+internal fn Panel.answers_to<V: Key + Copy + Owned, I, O: Owned, E>(
+  self,
+  input: I,
+  run: fn(V, I) -> O fails E,
+) -> List<O> fails E {
+  claim if succeeds {
+    result.size == @versions.size
+      and every at, version in @versions { identical(result[at], run(version, input)) }
+  }
+
+  @versions.map(version => run(version, input))
+}
+
+// Pairs each version with the answer at its position.
+internal fn Panel.by_version<V: Key + Copy + Owned, O: Copy + Owned>(
+  self,
+  take answers: List<O>,
+) -> Map<V, O> {
+  require answers.size == @versions.size
+
+  claim every at, version in @versions { identical(result.get(version), some((old answers)[at])) }
+
+  var by_version = Map<V, O>()
+  for at, answer in take answers { by_version[@versions[at]] = answer }
+  by_version
+}
+
 // The positions of two versions that share ancestry.
 type Link = (Int, Int)
 
@@ -97,6 +127,15 @@ fn families_of(size: Size, links: [Link]) -> List<Int> {
   }
 
   families
+}
+
+// Two versions agree in the split exactly when one of these camps names them both.
+internal spec fn Panel.splits_into(self, split: Split, camps: [List<V>]) -> Bool {
+  split.size() == @versions.size and every a, one in @versions {
+    every b, other in @versions {
+      split.agree(a, b) == any camp in camps { camp.has(one) and camp.has(other) }
+    }
+  }
 }
 
 spec fn honors(families: [Int], links: [Link]) -> Bool {

@@ -31,6 +31,19 @@ pub fn Split.new(size: Size, matches: pure fn(Int, Int) -> Bool) -> Split {
   }
 }
 
+// The split of one input, given each version's answer.
+pub fn Split.by_answers<O>(answers: [O], same: pure fn(O, O) -> Bool) -> Split {
+  claim result.size() == answers.size
+  claim every a in 0..answers.size {
+    every b in 0..answers.size {
+      result.agree(a, b)
+        == (a == b or (same(answers[a], answers[b]) and same(answers[b], answers[a])))
+    }
+  }
+
+  Split.new(answers.size, (a, b) => same(answers[a], answers[b]))
+}
+
 pub fn Split.size(self) -> Size { @agreement.size }
 
 pub fn Split.agree(self, a: Int, b: Int) -> Bool {

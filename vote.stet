@@ -60,6 +60,21 @@ pub fn Poll.new<V: Key + Shown + Copy + Owned, I: Copy + Owned, O: Copy + Owned>
   take panel: Panel<V>,
   waivers: [Waiver<V, I, O>] = [],
 ) -> Poll<V, I, O> fails WaiverError {
+  claim succeeds == every waiver in waivers { waiving.is_a_difference(old panel, waiver.camps) }
+  claim if succeeds {
+    identical(result.panel, old panel)
+      and result.total == 0
+      and result.waived.by_split.is_empty()
+      and result.disputed.by_split.is_empty()
+  }
+
+  // Every waiver is kept, and none has been used yet.
+  claim if succeeds {
+    result.waivers.size == waivers.size and every at, kept in result.waivers {
+      kept.stands_for(waivers[at], result.panel) and kept.match_count == 0
+    }
+  }
+
   tracked = waivers.map(waiver => Tracked<V, I, O>.new(panel, waiver))
   Poll { panel, waivers: tracked, total: 0, agreed: 0, waived: Piles.new(), disputed: Piles.new() }
 }
@@ -75,41 +90,45 @@ pub fn Poll.add<V: Key + Copy + Owned, I: Copy + Owned, O: Copy + Owned, E>(
 ) -> Status fails E {
   claim if succeeds { @total == old @total + 1 } else { identical(self, old self) }
 
-  answers = @panel.versions.map(version => run(version, input))
-  split = Split.new(answers.size, (a, b) => same(answers[a], answers[b]))
+  // The status names the one count that went up.
+  claim if succeeds {
+    @agreed == old @agreed + Int(result == :agreed)
+      and @waived.input_count == old @waived.input_count + Int(result == :waived)
+      and @disputed.input_count == old @disputed.input_count + Int(result == :disputed)
+  }
+
+  claim succeeds == every version in @panel.versions { run(version, input) succeeds }
+
+  // An input is agreed exactly when every two of its answers are equivalent, both ways round.
+  claim if succeeds {
+    (result == :agreed) == every a in @panel.versions {
+      every b in @panel.versions { a == b or same(run(a, input), run(b, input)) }
+    }
+  }
+
+  claim if succeeds {
+    @has_taken(old self, input, @panel.answers_to(input, run), same, size, result)
+  }
+
+  answers = @panel.answers_to(input, run)
+  split = Split.by_answers(answers, same)
   if split.is_unanimous() {
     @total += 1
     @agreed += 1
     return :agreed
   }
 
-  var by_version = Map<V, O>()
-  for at, answer in take answers { by_version[@panel.versions[at]] = answer }
   @add_difference(split, Example {
     position: @total,
     size: size(input),
     input,
-    answers: by_version,
+    answers: @panel.by_version(answers),
   })
 }
 
 fn Poll.add_difference(edit self, split: Split, take example: Example<V, I, O>) -> Status {
   claim @total == old @total + 1 and @agreed == old @agreed
-  claim if (old @waivers).any(tracked => tracked.accepts(split, old example)) {
-    result == :waived and identical(@disputed, old @disputed)
-  } else {
-    result == :disputed and identical(@waived, old @waived)
-  }
-
-  claim every at, before in old @waivers {
-    @waivers[at].match_count == before.match_count + Int(before.accepts(split, old example))
-  }
-
-  claim if result == :waived {
-    @waived.is_one_more_than(old @waived, split, old example)
-  } else {
-    @disputed.is_one_more_than(old @disputed, split, old example)
-  }
+  claim @has_filed(old self, split, result, old example)
 
   @total += 1
   if waiving.apply(edit @waivers, split, example) {
@@ -141,4 +160,51 @@ pub fn Poll.report(self) -> Report<V, I, O> {
       match_count: tracked.match_count,
     }),
   }
+}
+
+// An agreed input leaves nothing behind but its count. Any other is filed under the split of its
+// answers, with the next position.
+spec fn Poll.has_taken(
+  self,
+  earlier: Poll<V, I, O>,
+  input: I,
+  answers: List<O>,
+  same: pure fn(O, O) -> Bool,
+  size: pure fn(I) -> Int,
+  status: Status,
+) -> Bool {
+  if status == :agreed {
+    return identical(self, Poll { ..earlier, total: @total, agreed: @agreed })
+  }
+
+  @has_filed(earlier, Split.by_answers(answers, same), status, Example {
+    position: earlier.total,
+    size: size(input),
+    input,
+    answers: @panel.by_version(answers),
+  })
+}
+
+// The difference was waived if any waiver accepts it, and each of those has been credited. It has
+// joined the piles for its status, and the others haven't changed.
+spec fn Poll.has_filed(
+  self,
+  earlier: Poll<V, I, O>,
+  split: Split,
+  status: Status,
+  example: Example<V, I, O>,
+) -> Bool {
+  is_in_its_pile = if earlier.waivers.any(tracked => tracked.accepts(split, example)) {
+    status == :waived
+      and @waived.is_one_more_than(earlier.waived, split, example)
+      and identical(@disputed, earlier.disputed)
+  } else {
+    status == :disputed
+      and @disputed.is_one_more_than(earlier.disputed, split, example)
+      and identical(@waived, earlier.waived)
+  }
+
+  is_in_its_pile
+    and identical(@panel, earlier.panel)
+    and waiving.are_credited(@waivers, earlier.waivers, split, example)
 }

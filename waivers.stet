@@ -41,7 +41,10 @@ pub fn Tracked.new<V: Key + Shown + Copy + Owned, I: Copy + Owned, O: Copy + Own
   panel: Panel<V>,
   take waiver: Waiver<V, I, O>,
 ) -> Tracked<V, I, O> fails WaiverError {
-  claim if succeeds { result.match_count == 0 }
+  claim succeeds == is_a_difference(panel, old waiver.camps)
+  claim if succeeds {
+    result.match_count == 0 and result.stands_for(old waiver, panel)
+  }
 
   split = split_of(panel, waiver.camps) catch problem {
     fail WaiverError { reason: waiver.reason, problem }
@@ -52,7 +55,14 @@ pub fn Tracked.new<V: Key + Shown + Copy + Owned, I: Copy + Owned, O: Copy + Own
 
 fn split_of<V: Key + Shown + Copy + Owned>(panel: Panel<V>, camps: [List<V>]) -> Split
     fails WaiverProblem {
-  for camp in camps {
+  claim succeeds == is_a_difference(panel, camps)
+  claim if succeeds { panel.splits_into(result, camps) }
+
+  for at, camp in camps {
+    invariant every done in camps[..at] {
+      every version in done { panel.versions.has(version) }
+    }
+
     for version in camp {
       if not panel.versions.has(version) { fail :unknown_version("{version}") }
     }
@@ -78,10 +88,7 @@ pub fn apply<V: Key + Copy + Owned, I: Copy + Owned, O: Copy + Owned>(
   example: Example<V, I, O>,
 ) -> Bool {
   claim result == any tracked in old waivers { tracked.accepts(split, example) }
-  claim every at, before in old waivers {
-    identical(waivers[at], Tracked { ..before, match_count: waivers[at].match_count })
-      and waivers[at].match_count == before.match_count + Int(before.accepts(split, example))
-  }
+  claim are_credited(waivers, old waivers, split, example)
 
   var is_waived = false
   for edit tracked in waivers {
@@ -94,6 +101,38 @@ pub fn apply<V: Key + Copy + Owned, I: Copy + Owned, O: Copy + Owned>(
   is_waived
 }
 
+// The camps name all of the panel's versions and no others, and keep some two of them apart.
+pub spec fn is_a_difference<V: Key + Copy + Owned>(panel: Panel<V>, camps: [List<V>]) -> Bool {
+  (every camp in camps {
+    every version in camp { panel.versions.has(version) }
+  })
+    and (every version in panel.versions {
+      any camp in camps { camp.has(version) }
+    })
+    and any a in panel.versions {
+      any b in panel.versions {
+        every camp in camps { not (camp.has(a) and camp.has(b)) }
+      }
+    }
+}
+
+pub spec fn Tracked.stands_for(self, waiver: Waiver<V, I, O>, panel: Panel<V>) -> Bool {
+  identical(@waiver, waiver) and panel.splits_into(@split, waiver.camps)
+}
+
 pub spec fn Tracked.accepts(self, split: Split, example: Example<V, I, O>) -> Bool {
   @split == split and @waiver.covers(example)
+}
+
+// The count of each waiver that accepts the difference has gone up by one, and that's all.
+pub spec fn are_credited<V: Key + Copy + Owned, I: Copy + Owned, O: Copy + Owned>(
+  waivers: [Tracked<V, I, O>],
+  earlier: [Tracked<V, I, O>],
+  split: Split,
+  example: Example<V, I, O>,
+) -> Bool {
+  waivers.size == earlier.size and every at, before in earlier {
+    identical(waivers[at], Tracked { ..before, match_count: waivers[at].match_count })
+      and waivers[at].match_count == before.match_count + Int(before.accepts(split, example))
+  }
 }
