@@ -64,7 +64,11 @@ pub fn Panel.new<V: Key + Shown + Copy + Owned>(versions: [V], related: [List<V>
   Panel { versions: versions.list(), families: families_of(versions.size, links) }
 }
 
-pub fn Panel.versions_at(self, positions: [Int]) -> List<V> { positions.map(at => @versions[at]) }
+pub fn Panel.versions_at(self, positions: [Int]) -> List<V> {
+  claim @has_at(positions, result)
+
+  positions.map(at => @versions[at])
+}
 
 // Runs each version once, in order.
 internal fn Panel.answers_to<V: Key + Copy + Owned, I, O: Owned, E>(
@@ -127,6 +131,13 @@ fn families_of(size: Size, links: [Link]) -> List<Int> {
   }
 
   families
+}
+
+// These are the versions at these positions.
+internal spec fn Panel.has_at(self, positions: [Int], versions: [V]) -> Bool {
+  versions.size == positions.size and every at, position in positions {
+    0 <= position < @versions.size and @versions[position] == versions[at]
+  }
 }
 
 // Two versions agree in the split exactly when one of these camps names them both.

@@ -2,7 +2,8 @@
 
 import ./ballot { Verdict }
 import ./panel { Panel }
-import ./piles { Example, Piles }
+import ./piles { Example, Pile, Piles }
+import ./split { Camp, Split }
 import ./summary
 
 pub data Report<V: Key + Copy + Owned, I: Copy + Owned, O: Copy + Owned> {
@@ -72,25 +73,95 @@ pub fn groups_of<V: Key + Copy + Owned, I: Copy + Owned, O: Copy + Owned>(
   piles: Piles<V, I, O>,
 ) -> List<Group<V, I, O>> {
   claim result.sum(group => group.positions.size) == piles.input_count
+  claim are_groups_of(result, panel, piles)
 
-  piles.by_split.map((split, pile) => {
-    camps = split.camps()
-    verdict = ballot.judge(panel.families, camps)
-    Group {
-      camps: camps.map(camp => panel.versions_at(camp)),
-      votes: if verdict is :overlap {
-        []
-      } else {
-        camps.map(camp => ballot.votes(panel.families, camp))
-      },
-      verdict: match verdict {
-        :outliers(blamed) => :outliers(panel.versions_at(blamed))
-        :tie => :tie
-        :unconfirmed => :unconfirmed
-        :overlap => :overlap
-      },
-      positions: pile.positions,
-      smallest: pile.smallest,
-    }
-  })
+  piles.by_split.map((split, pile) => group_of(panel, split, pile))
+}
+
+fn group_of<V: Key + Copy + Owned, I: Copy + Owned, O: Copy + Owned>(
+  panel: Panel<V>,
+  split: Split,
+  pile: Pile<V, I, O>,
+) -> Group<V, I, O> {
+  require split.size() == panel.versions.size
+
+  claim result.positions == pile.positions and identical(result.smallest, pile.smallest)
+  claim panel.splits_into(split, result.camps)
+  claim result.is_judged_as(panel, split.camps(), ballot.judge(panel.families, split.camps()))
+  claim result.blames_only_losers()
+
+  camps = split.camps()
+  named = camps.map(camp => panel.versions_at(camp))
+  proof naming_keeps_the_split(panel, split, camps, named)
+  verdict = ballot.judge(panel.families, camps)
+  Group {
+    camps: named,
+    votes: if verdict is :overlap {
+      []
+    } else {
+      camps.map(camp => ballot.votes(panel.families, camp))
+    },
+    verdict: match verdict {
+      :outliers(blamed) => :outliers(panel.versions_at(blamed))
+      :tie => :tie
+      :unconfirmed => :unconfirmed
+      :overlap => :overlap
+    },
+    positions: pile.positions,
+    smallest: pile.smallest,
+  }
+}
+
+// There's one group for each pile, in the same order.
+pub spec fn are_groups_of<V: Key + Copy + Owned, I: Copy + Owned, O: Copy + Owned>(
+  groups: [Group<V, I, O>],
+  panel: Panel<V>,
+  piles: Piles<V, I, O>,
+) -> Bool {
+  groups.size == piles.by_split.size and every at, entry in piles.by_split.entry_list() {
+    group_of(panel, entry.key, entry.value) returns _
+      and identical(groups[at], group_of(panel, entry.key, entry.value))
+  }
+}
+
+// The group has these camps, their votes and this verdict, with versions in place of positions.
+spec fn Group.is_judged_as(self, panel: Panel<V>, camps: [Camp], verdict: Verdict<Int>) -> Bool {
+  has_its_verdict = match verdict {
+    :outliers(blamed) => @verdict is :outliers(named) and panel.has_at(blamed, named)
+    :tie => @verdict is :tie
+    :unconfirmed => @verdict is :unconfirmed
+    :overlap => @verdict is :overlap
+  }
+
+  has_its_verdict
+    and @camps.size == camps.size
+    and @votes.size == (if @verdict is :overlap { 0 } else { camps.size })
+    and (every at, camp in camps { panel.has_at(camp, @camps[at]) })
+    and every at, votes in @votes { votes == ballot.votes_for(panel.families, camps[at]) }
+}
+
+// If anyone is blamed, then a camp that has none of them got more votes than each of the others.
+internal spec fn Group.blames_only_losers(self) -> Bool {
+  :outliers(blamed) = @verdict else return true
+  @votes.size == @camps.size and any winner in 0..@camps.size {
+    (every version in blamed { not @camps[winner].has(version) })
+      and every other in 0..@camps.size { other == winner or @votes[other] < @votes[winner] }
+  }
+}
+
+proof fn naming_keeps_the_split<V: Key + Copy + Owned>(
+  panel: Panel<V>,
+  split: Split,
+  camps: [Camp],
+  named: [List<V>],
+) {
+  require split.size() == panel.versions.size, named.size == camps.size
+  require every at, camp in camps { split.is_camp(camp) and panel.has_at(camp, named[at]) }
+  require every a in 0..split.size() { split.has_allies_of(a, camps, split.size()) }
+
+  claim panel.splits_into(split, named)
+
+  prove every at, camp in camps {
+    every position, version in panel.versions { named[at].has(version) == camp.has(position) }
+  }
 }

@@ -143,6 +143,9 @@ fn Poll.add_difference(edit self, split: Split, take example: Example<V, I, O>) 
 // Reports on the inputs so far.
 pub fn Poll.report(self) -> Report<V, I, O> {
   claim result.total == @total and result.adds_up()
+  claim result.agreed == @agreed and result.waived == @waived.input_count
+  claim reports.are_groups_of(result.disputes, @panel, @disputed)
+  claim reports.are_groups_of(result.accepted, @panel, @waived)
   claim result.waivers.size == @waivers.size and every at, tracked in @waivers {
     result.waivers[at].reason == tracked.waiver.reason
       and result.waivers[at].match_count == tracked.match_count
