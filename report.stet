@@ -88,6 +88,7 @@ fn group_of<V: Key + Copy + Owned, I: Copy + Owned, O: Copy + Owned>(
   claim result.positions == pile.positions and identical(result.smallest, pile.smallest)
   claim panel.splits_into(split, result.camps)
   claim result.is_judged_as(panel, split.camps(), ballot.judge(panel.families, split.camps()))
+  claim (result.verdict is :overlap) == not split.is_transitive()
   claim result.blames_only_losers()
 
   camps = split.camps()

@@ -66,9 +66,17 @@ pub fn Split.camps(self) -> List<Camp> {
   claim every camp in result { @is_camp(camp) }
   claim every a in 0..@size() { @has_allies_of(a, result, @size()) }
 
+  // A needless overlap would let an outlier off.
+  claim @is_transitive()
+    == every version in 0..@size() { result.count(camp => camp.has(version)) <= 1 }
+
   var camps = List<Camp>()
   for a in 0..@size() {
+    invariant if @is_transitive() { @are_whole_and_apart(camps) }
+
     for b in 0..@size() {
+      invariant if @is_transitive() { @are_whole_and_apart(camps) }
+
       if @agree(a, b) and not share_camp(camps, a, b) { camps.push(@camp_around(a, b)) }
     }
   }
@@ -81,10 +89,14 @@ fn Split.camp_around(self, a: Int, b: Int) -> Camp {
   require 0 <= a < @size(), 0 <= b < @size(), @agree(a, b)
 
   claim result.has(a) and result.has(b) and @is_camp(result)
+  claim if @is_transitive() { @is_whole(result) }
 
   var camp = Camp()
   for version in 0..@size() {
     invariant (version <= a or camp.has(a)) and (version <= b or camp.has(b))
+    invariant if @is_transitive() {
+      every done in 0..version { camp.has(done) == @agree(done, a) }
+    }
 
     if @agree(version, a) and @agree(version, b) and camp.all(member => @agree(version, member)) {
       camp.push(version)
@@ -96,6 +108,30 @@ fn Split.camp_around(self, a: Int, b: Int) -> Camp {
 
 fn share_camp(camps: [Camp], a: Int, b: Int) -> Bool {
   camps.any(camp => camp.has(a) and camp.has(b))
+}
+
+pub spec fn Split.is_transitive(self) -> Bool {
+  every a in 0..@size() {
+    every b in 0..@size() {
+      every c in 0..@size() {
+        if @agree(a, b) and @agree(b, c) { @agree(a, c) }
+      }
+    }
+  }
+}
+
+// Nobody outside the camp agrees with one of its members.
+spec fn Split.is_whole(self, camp: [Int]) -> Bool {
+  every a in 0..@size() {
+    every b in 0..@size() {
+      if camp.has(a) and @agree(a, b) { camp.has(b) }
+    }
+  }
+}
+
+spec fn Split.are_whole_and_apart(self, camps: [Camp]) -> Bool {
+  (every camp in camps { @is_whole(camp) })
+    and every version in 0..@size() { camps.count(camp => camp.has(version)) <= 1 }
 }
 
 // The members are all on the panel, and every two of them agree.
