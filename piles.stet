@@ -21,12 +21,17 @@ pub type Piles<V: Key + Copy + Owned, I: Copy + Owned, O: Copy + Owned> {
   pub readonly input_count: Int,
 }
   claim @input_count == @by_split.values().sum(pile => pile.positions.size)
+  claim every _, pile in @by_split { pile.positions.has(pile.smallest.position) }
 
 pub fn Piles.new() -> Piles<V, I, O> { Piles { by_split: Map(), input_count: 0 } }
 
 pub fn Piles.add(edit self, split: Split, take example: Example<V, I, O>) {
   claim @input_count == old @input_count + 1
   claim @is_one_more_than(old self, split, old example)
+  claim every position: Int {
+    @times_listed(position)
+      == (old self).times_listed(position) + Int(position == old example.position)
+  }
 
   @input_count += 1
   if edit @by_split.get(split) is some(pile) {
@@ -35,6 +40,10 @@ pub fn Piles.add(edit self, split: Split, take example: Example<V, I, O>) {
   } else {
     @by_split[split] = Pile { positions: [example.position], smallest: example }
   }
+}
+
+pub spec fn Piles.times_listed(self, position: Int) -> Int {
+  @by_split.values().sum(pile => pile.positions.count_of(position))
 }
 
 // The example has joined the pile for its split, and no other pile has changed. Of two examples

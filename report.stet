@@ -56,6 +56,12 @@ pub spec fn Report.adds_up(self) -> Bool {
     and @disputed == @disputes.sum(group => group.positions.size)
 }
 
+// How many times the groups list the input at this position.
+internal spec fn Report.times_listed(self, position: Int) -> Int {
+  @accepted.sum(group => group.positions.count_of(position))
+    + @disputes.sum(group => group.positions.count_of(position))
+}
+
 // The inputs that split the same way.
 pub data Group<V: Key + Copy + Owned, I: Copy + Owned, O: Copy + Owned> {
   // Two versions share a camp exactly when their answers are equivalent.
@@ -74,6 +80,9 @@ pub fn groups_of<V: Key + Copy + Owned, I: Copy + Owned, O: Copy + Owned>(
 ) -> List<Group<V, I, O>> {
   claim result.sum(group => group.positions.size) == piles.input_count
   claim are_groups_of(result, panel, piles)
+  claim every position: Int {
+    result.sum(group => group.positions.count_of(position)) == piles.times_listed(position)
+  }
 
   piles.by_split.map((split, pile) => group_of(panel, split, pile))
 }

@@ -36,9 +36,42 @@ pub fn compare<V: Key + Shown + Copy + Owned, I: Copy + Owned, O: Copy + Owned, 
   waivers: [Waiver<V, I, O>] = [],
 ) -> Report<V, I, O> fails E | WaiverError {
   claim if succeeds { result.total == inputs.size and result.adds_up() }
+  claim succeeds
+    == ((every waiver in waivers { waiving.is_a_difference(panel, waiver.camps) })
+      and every input in inputs {
+        every version in panel.versions { run(version, input) succeeds }
+      })
+
+  claim if succeeds {
+    result.agreed == inputs.count(input => is_agreed(panel, input, run, same))
+  }
+
+  // An input that's agreed is in no group, and any other is in exactly one.
+  claim if succeeds {
+    every at, input in inputs {
+      result.times_listed(at) == Int(not is_agreed(panel, input, run, same))
+    }
+  }
+
+  claim if succeeds {
+    result.waivers.size == waivers.size
+      and every at, waiver in waivers { result.waivers[at].reason == waiver.reason }
+  }
 
   var poll = Poll<V, I, O>.new(panel, waivers)
-  for input in inputs { _ = poll.add(input, run, same, size) }
+  for at, input in inputs {
+    invariant poll.total == at and identical(poll.panel, panel)
+    invariant poll.agreed == inputs[..at].count(done => is_agreed(panel, done, run, same))
+    invariant every position: Int {
+      poll.waived.times_listed(position) + poll.disputed.times_listed(position)
+        == Int(0 <= position < at and not is_agreed(panel, inputs[position], run, same))
+    }
+
+    invariant poll.waivers.size == waivers.size
+      and every index, kept in poll.waivers { kept.stands_for(waivers[index], panel) }
+
+    _ = poll.add(input, run, same, size)
+  }
 
   poll.report()
 }
@@ -54,7 +87,10 @@ pub type Poll<V: Key + Copy + Owned, I: Copy + Owned, O: Copy + Owned> {
   waived: Piles<V, I, O>,
   disputed: Piles<V, I, O>,
 }
-  claim @total == @agreed + @waived.input_count + @disputed.input_count
+  claim @agreed >= 0 and @total == @agreed + @waived.input_count + @disputed.input_count
+  claim every position: Int {
+    @waived.times_listed(position) + @disputed.times_listed(position) <= Int(0 <= position < @total)
+  }
 
 pub fn Poll.new<V: Key + Shown + Copy + Owned, I: Copy + Owned, O: Copy + Owned>(
   take panel: Panel<V>,
@@ -100,11 +136,7 @@ pub fn Poll.add<V: Key + Copy + Owned, I: Copy + Owned, O: Copy + Owned, E>(
   claim succeeds == every version in @panel.versions { run(version, input) succeeds }
 
   // An input is agreed exactly when every two of its answers are equivalent, both ways round.
-  claim if succeeds {
-    (result == :agreed) == every a in @panel.versions {
-      every b in @panel.versions { a == b or same(run(a, input), run(b, input)) }
-    }
-  }
+  claim if succeeds { (result == :agreed) == is_agreed(@panel, input, run, same) }
 
   claim if succeeds {
     @has_taken(old self, input, @panel.answers_to(input, run), same, size, result)
@@ -127,6 +159,8 @@ pub fn Poll.add<V: Key + Copy + Owned, I: Copy + Owned, O: Copy + Owned, E>(
 }
 
 fn Poll.add_difference(edit self, split: Split, take example: Example<V, I, O>) -> Status {
+  require example.position == @total
+
   claim @total == old @total + 1 and @agreed == old @agreed
   claim @has_filed(old self, split, result, old example)
 
@@ -144,6 +178,7 @@ fn Poll.add_difference(edit self, split: Split, take example: Example<V, I, O>) 
 pub fn Poll.report(self) -> Report<V, I, O> {
   claim result.total == @total and result.adds_up()
   claim result.agreed == @agreed and result.waived == @waived.input_count
+  claim every position: Int { result.times_listed(position) <= Int(0 <= position < @total) }
   claim reports.are_groups_of(result.disputes, @panel, @disputed)
   claim reports.are_groups_of(result.accepted, @panel, @waived)
   claim result.waivers.size == @waivers.size and every at, tracked in @waivers {
@@ -162,6 +197,20 @@ pub fn Poll.report(self) -> Report<V, I, O> {
       reason: tracked.waiver.reason,
       match_count: tracked.match_count,
     }),
+  }
+}
+
+// Every two of the input's answers are equivalent, both ways round.
+spec fn is_agreed<V: Key + Copy + Owned, I, O: Owned, E>(
+  panel: Panel<V>,
+  input: I,
+  run: fn(V, I) -> O fails E,
+  same: pure fn(O, O) -> Bool,
+) -> Bool {
+  every a in panel.versions {
+    every b in panel.versions {
+      a == b or (same(run(a, input), run(b, input)) catch _ { false })
+    }
   }
 }
 
