@@ -58,6 +58,10 @@ pub fn compare<V: Key + Shown + Copy + Owned, I: Copy + Owned, O: Copy + Owned, 
       and every at, waiver in waivers { result.waivers[at].reason == waiver.reason }
   }
 
+  claim if succeeds {
+    every group in result.disputes + result.accepted { is_from(group.smallest, inputs, size) }
+  }
+
   var poll = Poll<V, I, O>.new(panel, waivers)
   for at, input in inputs {
     invariant poll.total == at and identical(poll.panel, panel)
@@ -67,6 +71,8 @@ pub fn compare<V: Key + Shown + Copy + Owned, I: Copy + Owned, O: Copy + Owned, 
         == Int(0 <= position < at and not is_agreed(panel, inputs[position], run, same))
     }
 
+    invariant every _, pile in poll.waived.by_split { is_from(pile.smallest, inputs, size) }
+    invariant every _, pile in poll.disputed.by_split { is_from(pile.smallest, inputs, size) }
     invariant poll.waivers.size == waivers.size
       and every index, kept in poll.waivers { kept.stands_for(waivers[index], panel) }
 
@@ -212,6 +218,17 @@ spec fn is_agreed<V: Key + Copy + Owned, I, O: Owned, E>(
       a == b or (same(run(a, input), run(b, input)) catch _ { false })
     }
   }
+}
+
+// The example has the input at its position, and that input's size.
+spec fn is_from<V: Key + Copy + Owned, I: Copy + Owned, O: Copy + Owned>(
+  example: Example<V, I, O>,
+  inputs: [I],
+  size: pure fn(I) -> Int,
+) -> Bool {
+  0 <= example.position < inputs.size
+    and identical(example.input, inputs[example.position])
+    and example.size == size(example.input)
 }
 
 // An agreed input leaves nothing behind but its count. Any other is filed under the split of its
