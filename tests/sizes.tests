@@ -51,3 +51,36 @@ test "each of 300 waivers is either applied or reported as unused" {
   report = one_strays(Panel.new(numbers(2)), List.filled(299, 1), waivers)
   expect report.waived == 299 and report.unused_waivers() == ["299"]
 }
+
+test "a printed report leaves out no group or waiver" {
+  waivers = numbers(60).map(stray => Waiver<Int, Int, Bool> {
+    reason: "stray {stray}",
+    camps: [[stray], numbers(60).filter(version => version != stray)],
+    covers: is_at(_, stray),
+  })
+
+  // The first 30 come at the positions that their waivers cover, and the rest don't.
+  lines = "{one_strays(Panel.new(numbers(60)), numbers(30) + numbers(30), waivers)}".lines()
+    .map(line => Text(line))
+  expect lines.filter(line => not line.is_empty() and not line.starts_with(" "))
+    == [Text("60 inputs: 0 agreed, 30 waived, 30 disputed")]
+      + numbers(30).map(stray => "Disputed on 1 input: the likely outlier is {stray}")
+      + List.filled(30, Text("Waived on 1 input"))
+      + numbers(30).map(stray => "Waiver used on 1 input: stray {stray}")
+      + numbers(30).map(stray => "Unused waiver: stray {30 + stray}")
+}
+
+test "a printed group leaves out no camp, member or outlier" {
+  panel = Panel.new(numbers(60))
+  report = vote.compare(panel, [30], (version, n) => min(version, n), (a, b) => a == b, _ => 0)
+  losers = numbers(30).map(version => "{version}")
+  winners = numbers(30).map(version => "{30 + version} = 30")
+  expect "{report}" == """
+    1 input: 0 agreed, 0 waived, 1 disputed
+
+    Disputed on 1 input: the likely outliers are {losers.join(", ")}
+      smallest: 30 (position 0)
+      {losers.map(version => "1 vote: {version} = {version}").join("\n  ")}
+      30 votes: {winners.join(", ")}
+    """
+}
