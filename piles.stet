@@ -28,6 +28,10 @@ pub fn Piles.new() -> Piles<V, I, O> { Piles { by_split: Map(), input_count: 0 }
 pub fn Piles.add(edit self, split: Split, take example: Example<V, I, O>) {
   claim @input_count == old @input_count + 1
   claim @is_one_more_than(old self, split, old example)
+  claim every kept: Example<V, I, O> {
+    if @has_example(kept) { (old self).has_example(kept) or identical(kept, old example) }
+  }
+
   claim every position: Int {
     @times_listed(position)
       == (old self).times_listed(position) + Int(position == old example.position)
@@ -40,6 +44,11 @@ pub fn Piles.add(edit self, split: Split, take example: Example<V, I, O>) {
   } else {
     @by_split[split] = Pile { positions: [example.position], smallest: example }
   }
+}
+
+pub spec fn Piles.has_example(self, example: Example<V, I, O>) -> Bool {
+  opaque
+  any _, pile in @by_split { identical(pile.smallest, example) }
 }
 
 pub spec fn Piles.times_listed(self, position: Int) -> Int {

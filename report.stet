@@ -80,6 +80,7 @@ pub fn groups_of<V: Key + Copy + Owned, I: Copy + Owned, O: Copy + Owned>(
 ) -> List<Group<V, I, O>> {
   claim result.sum(group => group.positions.size) == piles.input_count
   claim are_groups_of(result, panel, piles)
+  claim every group in result { piles.has_example(group.smallest) }
   claim every position: Int {
     result.sum(group => group.positions.count_of(position)) == piles.times_listed(position)
   }
@@ -128,6 +129,7 @@ pub spec fn are_groups_of<V: Key + Copy + Owned, I: Copy + Owned, O: Copy + Owne
   panel: Panel<V>,
   piles: Piles<V, I, O>,
 ) -> Bool {
+  opaque
   groups.size == piles.by_split.size and every at, entry in piles.by_split.entry_list() {
     group_of(panel, entry.key, entry.value) returns _
       and identical(groups[at], group_of(panel, entry.key, entry.value))

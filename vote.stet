@@ -71,8 +71,10 @@ pub fn compare<V: Key + Shown + Copy + Owned, I: Copy + Owned, O: Copy + Owned, 
         == Int(0 <= position < at and not is_agreed(panel, inputs[position], run, same))
     }
 
-    invariant every _, pile in poll.waived.by_split { is_from(pile.smallest, inputs, size) }
-    invariant every _, pile in poll.disputed.by_split { is_from(pile.smallest, inputs, size) }
+    invariant every kept: Example<V, I, O> {
+      if poll.has_example(kept) { is_from(kept, inputs, size) }
+    }
+
     invariant poll.waivers.size == waivers.size
       and every index, kept in poll.waivers { kept.stands_for(waivers[index], panel) }
 
@@ -148,6 +150,12 @@ pub fn Poll.add<V: Key + Copy + Owned, I: Copy + Owned, O: Copy + Owned, E>(
     @has_taken(old self, input, @panel.answers_to(input, run), same, size, result)
   }
 
+  claim every kept: Example<V, I, O> {
+    if @has_example(kept) and not (old self).has_example(kept) {
+      kept.position == old @total and identical(kept.input, input) and kept.size == size(input)
+    }
+  }
+
   answers = @panel.answers_to(input, run)
   split = Split.by_answers(answers, same)
   if split.is_unanimous() {
@@ -185,6 +193,7 @@ pub fn Poll.report(self) -> Report<V, I, O> {
   claim result.total == @total and result.adds_up()
   claim result.agreed == @agreed and result.waived == @waived.input_count
   claim every position: Int { result.times_listed(position) <= Int(0 <= position < @total) }
+  claim every group in result.disputes + result.accepted { @has_example(group.smallest) }
   claim reports.are_groups_of(result.disputes, @panel, @disputed)
   claim reports.are_groups_of(result.accepted, @panel, @waived)
   claim result.waivers.size == @waivers.size and every at, tracked in @waivers {
@@ -220,6 +229,10 @@ spec fn is_agreed<V: Key + Copy + Owned, I, O: Owned, E>(
   }
 }
 
+spec fn Poll.has_example(self, example: Example<V, I, O>) -> Bool {
+  @waived.has_example(example) or @disputed.has_example(example)
+}
+
 // The example has the input at its position, and that input's size.
 spec fn is_from<V: Key + Copy + Owned, I: Copy + Owned, O: Copy + Owned>(
   example: Example<V, I, O>,
@@ -242,6 +255,7 @@ spec fn Poll.has_taken(
   size: pure fn(I) -> Int,
   status: Status,
 ) -> Bool {
+  opaque
   if status == :agreed {
     return identical(self, Poll { ..earlier, total: @total, agreed: @agreed })
   }
