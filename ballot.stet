@@ -59,6 +59,7 @@ fn backs(families: [Int], family: Int, camp: Camp) -> Bool {
 
   var inside = 0, outside = 0
   for version, other in families {
+    // These are the family's members so far that are in the camp.
     invariant inside
       == range_list(0, version).count(done => families.get(done) == family and camp.has(done))
 

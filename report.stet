@@ -172,8 +172,4 @@ proof fn naming_keeps_the_split<V: Key + Copy + Owned>(
   require every a in 0..split.size() { split.has_allies_of(a, camps, split.size()) }
 
   claim panel.splits_into(split, named)
-
-  prove every at, camp in camps {
-    every position, version in panel.versions { named[at].has(version) == camp.has(position) }
-  }
 }

@@ -75,6 +75,7 @@ pub fn compare<V: Key + Shown + Copy + Owned, I: Copy + Owned, O: Copy + Owned, 
       if poll.has_example(kept) { is_from(kept, inputs, size) }
     }
 
+    // The poll applies the caller's waivers, with their own camps and tests.
     invariant poll.waivers.size == waivers.size
       and every index, kept in poll.waivers { kept.stands_for(waivers[index], panel) }
 
