@@ -1,7 +1,7 @@
 // Laws about the harm that must never happen. This file is only here for its proofs.
 
 import ./ballot
-import ./split { Camp }
+import ./split { Camp, Split }
 import ./vote { Example, Panel, Report, Waiver, WaiverError }
 
 // However many relatives give an answer, they add up to no more than one vote.
@@ -49,6 +49,15 @@ pub proof fn a_tie_blames_nobody(families: [Int], camps: [Camp], one: Int, other
   require ballot.votes_for(families, camps[one]) == ballot.votes_for(families, camps[other])
 
   claim ballot.judge(families, camps) is not :outliers(_)
+}
+
+// Groups and waivers compare splits with ==, so nothing but who agrees may tell two apart.
+pub proof fn a_split_is_only_who_agrees(one: Split, other: Split) {
+  require one.size() == other.size()
+
+  claim (one == other) == every a in 0..one.size() {
+    every b in 0..one.size() { one.agree(a, b) == other.agree(a, b) }
+  }
 }
 
 // Generic code is only proved for the functions that it's given, and the demo's are too well
