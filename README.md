@@ -63,7 +63,7 @@ demo/main.stet is a longer version, with a tie and an unused waiver.
 
 To put refusals or crashes to the vote, return them as answers, in an optional or a variant. For a panic, `run` can be `tasks.isolated(() => some(answer(version, input))) catch tasks.StopReport(_) { none }`.
 
-If the inputs don't fit in memory, make a `Poll.new(panel, waivers)`, call `add(input, run, same, size)` for each, and then `report()`. A poll keeps one example for each group, and the position of each input that wasn't agreed.
+If the inputs don't fit in memory, make a `Poll.new(panel, waivers)`, call `add(input, run, same, size)` for each, and then `report()`. `add` returns `:agreed`, `:waived` or `:disputed`. A poll keeps one example for each group, and the position of each input that wasn't agreed.
 
 ## What you get
 A `Report` has the counts `total`, `agreed`, `waived` and `disputed`, the groups in `disputes` and `accepted`, each waiver's count in `waivers`, and `unused_waivers()`. It prints as above, or by `text_by(show_input, show_answer)` if your values can't be printed. A group has its `camps`, their `votes`, the `positions` of its inputs, its `smallest` example and a `verdict`.
@@ -80,14 +80,19 @@ Each family has one vote, which goes to the camp that has more than half of its 
 A vote isn't an answer key. Versions that share a bug will agree, or outvote the one that's right.
 
 ## What's proved and what's tested
-These are proved, for calls that return:
-- Linked versions end up in one family, and no others do. A camp of relatives has at most one vote, and no family votes for two separate camps.
-- The votes and the verdict follow the rules above, so a tie blames nobody.
-- Two versions share a camp exactly when their answers match both ways round, and a split is unanimous exactly when every pair does.
-- A report's total is the number of inputs, and is the sum of agreed, waived and disputed. Its groups hold as many inputs as those counts say.
-- A difference is waived exactly when some waiver has the same split and covers it, and each such waiver's count goes up by one. The waivers reported as unused are those whose count is 0.
-- A difference joins the group for its split and no other, and replaces the group's example only if it's smaller.
+These are proved for any number of versions, relatives, camps, waivers and inputs, for calls that return:
+- **Families.** All the versions in a `related` list end up in one family, and no versions share one unless the lists link them. A camp of relatives has at most one vote, and no family votes for two separate camps.
+- **Agreement.** An input is agreed exactly when every two of its answers match both ways round.
+- **Counts.** Each input raises exactly one of agreed, waived and disputed, and `add` returns the name of that one. If `run` fails, the poll is unchanged. A report has those counts, and its groups list each input that wasn't agreed exactly once, and no other.
+- **Groups.** A poll puts a difference in the group for its split and status, and it replaces the group's example only if it's smaller. An example has its input's position, size and answers. Two versions share one of the group's camps exactly when their answers match both ways round.
+- **Verdicts.** The votes and the verdict of each group in a poll's report follow the rules above. Nobody is blamed unless a camp without them has more votes than each of the others, so a tie blames nobody. The verdict is `:overlap` exactly when agreement on that input isn't transitive.
+- **Waivers.** A poll keeps and reports every waiver that it's given. A difference is waived exactly when some waiver's camps give the same split and it covers the example, and each such waiver's count goes up by one. The waivers reported as unused are those whose count is 0.
+- **Refusals.** A panel is refused exactly when it has fewer than two versions, has one twice or lists an unknown relative. A comparison fails exactly when `run` does, or a waiver leaves a version out, names an unknown one or describes agreement.
 
-Generic code is proved for the types and functions that this project gives it, and not for all of them.
+Here is where the proofs stop:
+- Generic code is proved for the types and functions that this project gives it. Those in proved.stet stand for any answers, failures, sizes and matches, with Ints for versions and answers.
+- The claims that mention `run`'s answers don't cover one that has effects, such as reading a file.
+- The rules for groups, verdicts and waivers are proved for each call of a poll. `compare` is a loop around one, and its own claims cover its counts, which inputs are listed, each example's input and size, and the waivers' reasons. That the rest of its report is the poll's is only tested.
+- Indexes and counts are checked at run time where they aren't proved.
 
-The code that joins those parts is only tested, by comparing whole reports with a plain model on generated runs. It turns your `related` lists and your waivers' camps into links and splits, runs the versions, counts a unanimous input as agreed, numbers the inputs, and copies each group's camps, votes, verdict, positions and example into the report. The refusals, the printed text and a run of a million inputs are only tested too. Indexes and counts are checked at run time where they aren't proved.
+These are only tested too: the order of groups, camps and outliers, that each version runs once on each input, which mistake a refusal names, and the printed text. The tests compare whole reports and each input's status with a plain model, on panels of up to 33 versions, and with a `same` that isn't transitive, symmetric or reflexive. Others try about 70 versions, 300 waivers and a million inputs.
