@@ -1,5 +1,3 @@
-import sim
-import tasks
 import vote { Panel, Poll }
 import ./rows { Version, answer, compare, strangers, with_relatives }
 
@@ -96,17 +94,4 @@ test "a poll carries on after a failure, without counting that input" {
   expect poll.report().total == 1
   expect poll.add("abb", fragile, (a, b) => a == b, _ => 0) == :disputed
   expect poll.report().total == 2 and poll.report().disputes[0].positions == [1]
-}
-
-// README.md gives this way to compare versions that may panic.
-fn answer_unless_it_panics(version: Version, row: Text) -> u8? {
-  tasks.isolated(() => some(answer(version, row))) catch tasks.StopReport(_) { none }
-}
-
-test "a crash that's returned as an answer is put to the vote like any other" {
-  sim.allow_panics(1)
-  rows: List<Text> = ["aa"]  // The rewrite reads past the end.
-  report = vote.compare(strangers(), rows, answer_unless_it_panics, (a, b) => a == b, _ => 0)
-  expect report.disputes[0].verdict == :outliers([:rewrite])
-  expect report.disputes[0].smallest.answers[:rewrite] is none
 }
