@@ -61,7 +61,22 @@ demo/main.stet is a longer version, with a tie and an unused waiver.
 | `size` | Measures an input. A group's example is its smallest, or the first of those. |
 | `waivers` | Each has a `reason`, the exact `camps` that you accept, and a named function, `covers`, that sees the `input` and the `answers`. One that leaves a version out, names an unknown one or describes agreement is refused before anything runs. |
 
-To put refusals or crashes to the vote, return them as answers, in an optional or a variant. For a panic, `run` can be `tasks.isolated(() => some(answer(version, input))) catch tasks.StopReport(_) { none }`.
+To put refusals or crashes to the vote, return them as answers, in an optional or a variant. Only do that for a version's own failures. A cancel, a deadline or a lost connection hits every version alike, so as an answer it would pass for agreement. For a panic, `run` can be `(version, line) => unless_it_panics(() => count_words(version, line))`:
+
+```stet
+import tasks
+
+fn unless_it_panics<O: Copy + Owned>(work: concurrent fn() -> O) -> O? {
+  outcome = tasks.isolated(() => some(work())) catch tasks.StopReport { reason: :panic, .. } {
+    none
+  }
+
+  // A cancel or a deadline can make every version panic alike, which would pass for agreement.
+  if tasks.is_canceled() { fail NoAnswer {} }
+  outcome
+}
+```
+An input on which every version panics is then agreed, unless your `same` says that `none` matches nothing. To print optional answers, use `text_by`.
 
 If the inputs don't fit in memory, make a `Poll.new(panel, waivers)`, call `add(input, run, same, size)` for each, and then `report()`. `add` returns `:agreed`, `:waived` or `:disputed`. A poll keeps one example for each group, and the position of each input that wasn't agreed.
 

@@ -8,7 +8,13 @@ import ./rows { Version, answer, strangers }
 
 // README.md gives this way to compare versions that may panic.
 fn unless_it_panics<O: Copy + Owned>(work: concurrent fn() -> O) -> O? {
-  tasks.isolated(() => some(work())) catch tasks.StopReport(_) { none }
+  outcome = tasks.isolated(() => some(work())) catch tasks.StopReport { reason: :panic, .. } {
+    none
+  }
+
+  // A cancel or a deadline can make every version panic alike, which would pass for agreement.
+  if tasks.is_canceled() { fail NoAnswer {} }
+  outcome
 }
 
 fn compare_guarded(
@@ -38,15 +44,9 @@ fn slow_answer(version: Version, row: Text) -> u8 {
 }
 
 test "inputs that are reached after a deadline don't pass for agreed" {
-  sim.allow_panics(6)
-  agreed = tasks.limit_waits(
-    3500ms,
-    () => compare_guarded(["abc", "abc", "abc"], slow_answer).agreed,
-  ) catch _ {
-    0
-  }
-
-  expect agreed == 0
+  sim.allow_panics(1)
+  rows: List<Text> = ["abc", "abc", "abc"]
+  expect tasks.limit_waits(3500ms, () => compare_guarded(rows, slow_answer)) fails NoAnswer {}
 }
 
 // What a version does when a wait of its own is interrupted.
@@ -72,7 +72,7 @@ fn Interruption.after<R: Owned, E>(self, delay: Duration, work: fn() -> R fails 
 }
 
 test "a run gives its whole report or none, wherever and however it's interrupted" {
-  sim.allow_panics(9)
+  sim.allow_panics(1)
   rows: List<Text> = ["aab", "aaa", "abc"]
   reaction = each(Reaction.all)
 
@@ -89,10 +89,10 @@ test "a run gives its whole report or none, wherever and however it's interrupte
 }
 
 test "work that the runtime gives up on, to be tried again, isn't an answer" {
-  sim.allow_panics(3)  // The simulator counts giving up as one.
+  sim.allow_panics(1)  // The simulator counts giving up as one.
   row: Text = each("!aa", "a!!", "!!!")
   expect compare_guarded([row], (version, one) => {
     if answer(version, one) == '!' { runtime.abort_task(:transient("busy")) }
     answer(version, one)
-  }) fails _
+  }) fails tasks.StopReport { reason: :canceled, .. }
 }
