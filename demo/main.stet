@@ -1,6 +1,6 @@
 // Puts three word counters to a vote: an old routine, a port of it, and a rewrite.
 
-import vote { Example, Panel, Waiver }
+import vote { Example, Panel, Report, Waiver }
 
 type Version = legacy | port | rewrite
 
@@ -15,11 +15,8 @@ fn count_words(version: Version, line: Text) -> Int {
 fn has_tab(example: Example<Version, Text, Int>) -> Bool { example.input.has('\t') }
 fn has_hyphen(example: Example<Version, Text, Int>) -> Bool { example.input.has('-') }
 
-fn main() -> u8 {
-  lines: List<Text> = [
-    "", "one two", "one  two three", "a  b", "name\tage", "well-known", "up\ndown",
-  ]
-  report = vote.compare(
+fn compare_counters(lines: [Text]) -> Report<Version, Text, Int> {
+  vote.compare(
     Panel.new(Version.all, related: [[:legacy, :port]]),
     lines,
     run: count_words,
@@ -34,7 +31,13 @@ fn main() -> u8 {
       Waiver { reason: "so do hyphens", camps: [[:legacy, :port], [:rewrite]], covers: has_hyphen },
     ],
   )
+}
 
+fn main() -> u8 {
+  lines: List<Text> = [
+    "", "one two", "one  two three", "a  b", "name\tage", "well-known", "up\ndown",
+  ]
+  report = compare_counters(lines)
   Console.print("{report}")
   if report.disputed == 0 and report.unused_waivers().is_empty() { 0 } else { 1 }
 }

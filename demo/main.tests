@@ -27,3 +27,9 @@ test "the demo finds the port's bug, a tie and a stale waiver" {
 
     """
 }
+
+test "a new difference isn't waived because its line also has a tab or a hyphen" {
+  report = compare_counters(["up\ndown\tleft", "well-known\nfact"])
+  expect (report.waived, report.disputed) == (0, 2)
+  expect report.unused_waivers() == ["tabs now separate words", "so do hyphens"]
+}
