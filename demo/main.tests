@@ -33,3 +33,25 @@ test "a new difference isn't waived because its line also has a tab or a hyphen"
   expect (report.waived, report.disputed) == (0, 2)
   expect report.unused_waivers() == ["tabs now separate words", "so do hyphens"]
 }
+
+table Gap | text: Str {
+  space   | " "
+  tab     | "\t"
+  newline | "\n"
+  hyphen  | "-"
+}
+
+test "a line is only waived if tabs are all that the counters differ over" (gaps: List<Gap>) {
+  report = compare_counters(["a" + gaps.map(gap => "{gap.text}a").join("")])
+  is_new = gaps.has(:newline)
+  is_accepted = gaps.has(:tab) and not is_new
+  expect (report.waived, report.disputed) == (Int(is_accepted), Int(is_new))
+  expect report.waivers.map(waiver => waiver.match_count) == [Int(is_accepted), 0]
+}
+
+test "the waiver for tabs accepts the right count and no other" {
+  count = each(0..=9)
+  answers = Map.of(Version.all, version => (version, if version == :rewrite { count } else { 2 }))
+  example = Example<Version, Text, Int> { position: 0, size: 5, input: "a\tb c", answers }
+  expect has_tab(example) == (count == 3)
+}
