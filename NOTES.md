@@ -15,7 +15,7 @@ The spec leaves these open. Each says what the package does today.
 2. A tie blames nobody.
 3. Every input is counted exactly once, as agreed, waived or disputed, and a poll's `add` says which.
 4. An input is agreed exactly when every two of its answers are equivalent, both ways round.
-5. A waiver never hides a difference other than the one that we accepted.
+5. A waiver never hides a difference other than the one that we accepted, which is its exact split on the examples that its own test covers.
 6. A waiver that matched nothing is reported as unused, and one that matched something isn't.
 7. Inputs that split the same way are in one group, and its example is the smallest of them.
 

@@ -16,7 +16,13 @@ fn count_words(version: Version, line: Text) -> Int {
   }
 }
 
-fn has_tab(example: Example<Version, Text, Int>) -> Bool { example.input.has('\t') }
+// Covers a line if legacy and the rewrite both give the rewrite's answer once this separator is
+// turned into spaces. To ask only whether the line has one would hide any other bug on that line.
+fn is_due_to(example: Example<Version, Text, Int>, separator: Str) -> Bool {
+  spaced = example.input.replace(separator, " ")
+  count = count_words(:legacy, spaced)
+  count_words(:rewrite, spaced) == count and example.answers.get(:rewrite) == count
+}
 
 fn main() -> u8 {
   lines: List<Text> = ["one two", "one  two three", "a  b", "name\tage"]
@@ -27,7 +33,11 @@ fn main() -> u8 {
     same: (a, b) => a == b,
     size: line => line.size,
     waivers: [
-      Waiver { reason: "tabs now separate words", camps: [[:legacy, :port], [:rewrite]], covers: has_tab },
+      Waiver {
+        reason: "tabs now separate words",
+        camps: [[:legacy, :port], [:rewrite]],
+        covers: is_due_to(_, "\t"),
+      },
     ],
   )
 
@@ -59,7 +69,7 @@ demo/main.stet is a longer version, with a tie and an unused waiver.
 | `run` | Gives one version's answer for one input. It may use files or the network. If it fails, so does the comparison. |
 | `same` | Says whether two answers are equivalent. It has to hold both ways round for them to agree. |
 | `size` | Measures an input. A group's example is its smallest, or the first of those. |
-| `waivers` | Each has a `reason`, the exact `camps` that you accept, and a named function, `covers`, that sees the `input` and the `answers`. One that leaves a version out, names an unknown one or describes agreement is refused before anything runs. |
+| `waivers` | Each has a `reason`, the exact `camps` that you accept, and a named function, `covers`, that sees the `input` and the `answers`. Make it check the answers, since it waives whatever it covers. A waiver that leaves a version out, names an unknown one or describes agreement is refused before anything runs. |
 
 To put refusals or crashes to the vote, return them as answers, in an optional or a variant. Only do that for a version's own failures. A cancel, a deadline or a lost connection hits every version alike, so as an answer it would pass for agreement. For a panic, `run` can be `(version, line) => unless_it_panics(() => count_words(version, line))`:
 

@@ -12,8 +12,13 @@ fn count_words(version: Version, line: Text) -> Int {
   }
 }
 
-fn has_tab(example: Example<Version, Text, Int>) -> Bool { example.input.has('\t') }
-fn has_hyphen(example: Example<Version, Text, Int>) -> Bool { example.input.has('-') }
+// Covers a line if legacy and the rewrite both give the rewrite's answer once this separator is
+// turned into spaces. To ask only whether the line has one would hide any other bug on that line.
+fn is_due_to(example: Example<Version, Text, Int>, separator: Str) -> Bool {
+  spaced = example.input.replace(separator, " ")
+  count = count_words(:legacy, spaced)
+  count_words(:rewrite, spaced) == count and example.answers.get(:rewrite) == count
+}
 
 fn compare_counters(lines: [Text]) -> Report<Version, Text, Int> {
   vote.compare(
@@ -26,9 +31,13 @@ fn compare_counters(lines: [Text]) -> Report<Version, Text, Int> {
       Waiver {
         reason: "tabs now separate words",
         camps: [[:legacy, :port], [:rewrite]],
-        covers: has_tab,
+        covers: is_due_to(_, "\t"),
       },
-      Waiver { reason: "so do hyphens", camps: [[:legacy, :port], [:rewrite]], covers: has_hyphen },
+      Waiver {
+        reason: "so do hyphens",
+        camps: [[:legacy, :port], [:rewrite]],
+        covers: is_due_to(_, "-"),
+      },
     ],
   )
 }

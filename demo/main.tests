@@ -53,5 +53,5 @@ test "the waiver for tabs accepts the right count and no other" {
   count = each(0..=9)
   answers = Map.of(Version.all, version => (version, if version == :rewrite { count } else { 2 }))
   example = Example<Version, Text, Int> { position: 0, size: 5, input: "a\tb c", answers }
-  expect has_tab(example) == (count == 3)
+  expect is_due_to(example, "\t") == (count == 3)
 }
