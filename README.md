@@ -117,7 +117,7 @@ These are proved for any number of versions, relatives, camps, waivers and input
 Here is where the proofs stop:
 - Generic code is proved for the types and functions that this project gives it. Those in proved.stet stand for any answers, failures, sizes and matches, with Ints for versions and answers.
 - The claims that mention `run`'s answers don't cover one that has effects, such as reading a file.
-- The rules for groups, verdicts and waivers are proved for each call of a poll. `compare` is a loop around one, and its own claims cover its counts, which inputs are listed, each example's input and size, and the waivers' reasons. That the rest of its report is the poll's is only tested.
+- The rules for groups, verdicts and waivers are proved for each call of a poll. `compare` is a loop around one, and less is proved of its own report: the total and the agreed count, which inputs are listed, each example's input and size, and the waivers' reasons. Nor can it waive more inputs than its waivers were used on, or blame anyone on a tie. The rest is only tested to be the poll's, including which differences are waived, the camps and the votes.
 - Indexes and counts are checked at run time where they aren't proved.
 
 These are only tested too: the order of groups, camps and outliers, that each version runs once on each input, which mistake a refusal names, and the printed text. The tests compare whole reports and each input's status with a plain model, on panels of up to 33 versions, and with a `same` that isn't transitive, symmetric or reflexive. Others try about 70 versions, 300 waivers and a million inputs.

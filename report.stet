@@ -56,6 +56,13 @@ pub spec fn Report.adds_up(self) -> Bool {
     and @disputed == @disputes.sum(group => group.positions.size)
 }
 
+// There's a use of some waiver for each waived input, and no waiver has more uses than there are
+// such inputs.
+internal spec fn Report.accounts_for_waived(self) -> Bool {
+  @waived <= @waivers.sum(waiver => waiver.match_count)
+    and every waiver in @waivers { waiver.match_count <= @waived }
+}
+
 // How many times the groups list the input at this position.
 internal spec fn Report.times_listed(self, position: Int) -> Int {
   @accepted.sum(group => group.positions.count_of(position))
@@ -81,6 +88,7 @@ pub fn groups_of<V: Key + Copy + Owned, I: Copy + Owned, O: Copy + Owned>(
   claim result.sum(group => group.positions.size) == piles.input_count
   claim are_groups_of(result, panel, piles)
   claim every group in result { piles.has_example(group.smallest) }
+  claim every group in result { group.blames_only_losers() }
   claim every position: Int {
     result.sum(group => group.positions.count_of(position)) == piles.times_listed(position)
   }

@@ -62,6 +62,12 @@ pub fn compare<V: Key + Shown + Copy + Owned, I: Copy + Owned, O: Copy + Owned, 
     every group in result.disputes + result.accepted { is_from(group.smallest, inputs, size) }
   }
 
+  // No difference is let off without a waiver to show for it, and a tie blames nobody.
+  claim if succeeds { result.accounts_for_waived() }
+  claim if succeeds {
+    every group in result.disputes + result.accepted { group.blames_only_losers() }
+  }
+
   var poll = Poll<V, I, O>.new(panel, waivers)
   for at, input in inputs {
     invariant poll.total == at and identical(poll.panel, panel)
@@ -97,6 +103,8 @@ pub type Poll<V: Key + Copy + Owned, I: Copy + Owned, O: Copy + Owned> {
   disputed: Piles<V, I, O>,
 }
   claim @agreed >= 0 and @total == @agreed + @waived.input_count + @disputed.input_count
+  claim @waived.input_count <= @waivers.sum(tracked => tracked.match_count)
+  claim every tracked in @waivers { tracked.match_count <= @waived.input_count }
   claim every position: Int {
     @waived.times_listed(position) + @disputed.times_listed(position) <= Int(0 <= position < @total)
   }
@@ -195,6 +203,8 @@ pub fn Poll.report(self) -> Report<V, I, O> {
   claim result.agreed == @agreed and result.waived == @waived.input_count
   claim every position: Int { result.times_listed(position) <= Int(0 <= position < @total) }
   claim every group in result.disputes + result.accepted { @has_example(group.smallest) }
+  claim result.accounts_for_waived()
+  claim every group in result.disputes + result.accepted { group.blames_only_losers() }
   claim reports.are_groups_of(result.disputes, @panel, @disputed)
   claim reports.are_groups_of(result.accepted, @panel, @waived)
   claim result.waivers.size == @waivers.size and every at, tracked in @waivers {
