@@ -120,4 +120,4 @@ Here is where the proofs stop:
 - The rules for groups, verdicts and waivers are proved for each call of a poll. `compare` is a loop around one, and less is proved of its own report: the total and the agreed count, which inputs are listed, each example's input and size, and the waivers' reasons. Nor can it waive more inputs than its waivers were used on, or blame anyone on a tie. The rest is only tested to be the poll's, including which differences are waived, the camps and the votes.
 - Indexes and counts are checked at run time where they aren't proved.
 
-These are only tested too: the order of groups, camps and outliers, that each version runs once on each input, which mistake a refusal names, and the printed text. The tests compare whole reports and each input's status with a plain model, on panels of up to 33 versions, and with a `same` that isn't transitive, symmetric or reflexive. Others try about 70 versions, 300 waivers and a million inputs.
+These are only tested too: the order of groups, camps and outliers, that each version runs once on each input, which mistake a refusal names, the printed text, and this page's `is_due_to` and `unless_it_panics`. The tests compare whole reports and each input's status with a plain model, on panels of up to 33 versions, and with a `same` that isn't transitive, symmetric or reflexive. Others try about 70 versions, 300 waivers and a million inputs.
