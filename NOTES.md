@@ -2,15 +2,8 @@
 
 ## Open questions
 The spec leaves these open. Each says what the package does today.
-- **Where does a family's vote go when its members disagree?** To the camp that has more than half of them. If no camp does, the family abstains.
-- **Should a winner have to outnumber the unrelated versions against it?** It doesn't have to. With three families of two and a seventh version, a camp with one member of each family has no votes, and is blamed if the seventh sides with one of the other three. The alternative is to blame nobody there.
-- **Can one family outvote the rest?** No. The camp with the most votes only wins if it has two unrelated versions in it. Otherwise, when all three of a routine, its port and a rewrite differ, the rewrite would be called right on its own word.
-- **Does a winner need more than half of the votes?** No, only more than any other camp. So 2 to 1 to 1 names two outliers.
-- **What if the test for equivalence isn't transitive,** as with a tolerance? A version may then be in two camps. The input is a disagreement, and nobody is blamed. That lets off a version that matches no other, as 5000 does beside 10, 11 and 12 with a tolerance of 1. The alternative is to blame such a version.
-- **What is "smallest"?** The caller gives a measure. The example is one of the supplied inputs, and is never shrunk.
-- **What does a waiver match?** One exact split, and only the examples that pass its own test.
-- **Is a version's failure an answer?** Only if the caller returns it as one. Otherwise it stops the run, so that a broken harness can't pass for agreement. The package can't tell when a caller returns a cancel or an outage as an answer, so README's way to catch a panic fails on a cancel.
-- **Should answers that differ always print differently?** They may look alike. Both float zeros print as 0, and a no-break or zero-width space prints as it is. `text_by` can word them. The alternative is to escape them.
+- **What is a character, for the ready-made proposals?** A Unicode code point. So an "é" that's written as "e" and a combining accent can lose either half, which helps when the accent is the cause. The alternative is to keep together what a reader sees as one character.
+- **Is a group's example fetched again before it's cut?** No, the report's own copy is run. Only the group's other inputs are fetched.
 
 ## Rules that always hold
 1. Versions that we declared to share ancestry cast one vote between them.
@@ -20,11 +13,18 @@ The spec leaves these open. Each says what the package does today.
 5. A waiver never hides a difference other than the one that we accepted, which is its exact split on the examples that its own test covers.
 6. A waiver that matched nothing is reported as unused, and one that matched something isn't.
 7. Inputs that split the same way are in one group, and its example is the smallest of them.
+8. A finding shows its group's dispute, and is never larger than an input that led to it.
+9. When a group is cut, each of its inputs is in exactly one finding, not reproduced, or not taken.
+10. Cutting changes no count, group or verdict in the report, and uses no waiver.
 
 ## Other rules
 - Groups are listed in the order that they were first seen, and positions count from 0.
 - Camps, their members and the outliers follow the panel's order, which never changes who is blamed.
+- A winning camp needn't have more than half of the votes, so 2 to 1 to 1 names two outliers.
 - A panel is refused if it has fewer than two versions, has one twice, or lists a relative that isn't on it.
 - An input that several waivers match is waived once, and counts as a use of each of them.
 - A waiver's camps may overlap, to accept a chain of near misses.
 - An input that's given twice is counted twice.
+- A report's heading writes all four counts alike, as in "2,000 inputs: 1,760 agreed".
+- Cutting runs the versions in the panel's order, and lists the positions that weren't reproduced in rising order.
+- If cuts end at inputs that are equal but differ in size or answers, their finding has the smallest, or the first of those that was taken.
