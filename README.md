@@ -102,7 +102,10 @@ Each family has one vote, which goes to the camp that has more than half of its 
 | `:unconfirmed` | The leading camp is all one family, as when legacy, port and rewrite all differ. |
 | `:overlap` | A version is in two camps, as when a tolerance matches 1.0 to 1.1 and 1.1 to 1.2, but not 1.0 to 1.2. |
 
-A vote isn't an answer key. Versions that share a bug will agree, or outvote the one that's right.
+A vote isn't an answer key. Versions that share a bug will agree, or outvote the one that's right. There are three other limits:
+- **Divided families can get the majority blamed.** A winner needs the most votes, and not the most versions. Take three families of two and a seventh version. A camp with one member of each family has no votes, and its three unrelated versions are blamed if the seventh sides with one of the other three.
+- **Near misses let a wild answer off.** With a tolerance of 1, the answers 10, 11, 12 and 5000 give `:overlap`, which blames nobody, although 5000 matches no other.
+- **Answers that differ may print alike.** Both float zeros print as 0, and a no-break or zero-width space prints as it is. Use `text_by` to tell them apart.
 
 ## What's proved and what's tested
 These are proved for any number of versions, relatives, camps, waivers and inputs, for calls that return:
