@@ -8,9 +8,13 @@ pub fn write<V: Key + Shown + Copy + Owned, I: Copy + Owned, O: Copy + Owned>(
   show_input: pure fn(I) -> Text,
   show_answer: pure fn(O) -> Text,
 ) -> Text {
-  var lines: List<Text> = [
-    "{inputs(report.total)}: {report.agreed} agreed, {report.waived} waived, {report.disputed} disputed",
-  ]
+  counts = [
+    (report.agreed, "agreed"),
+    (report.waived, "waived"),
+    (report.disputed, "disputed"),
+  ].map(((count, status)) => "{count.with_commas()} {status}")
+
+  var lines: List<Text> = ["{inputs(report.total)}: {counts.join(", ")}"]
 
   for group in report.disputes {
     lines.push("\nDisputed on {inputs(group.positions.size)}: {explain(group.verdict)}")

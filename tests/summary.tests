@@ -1,8 +1,18 @@
-import vote { Panel }
-import ./rows { answer, compare, strangers, with_relatives }
+import vote { Example, Panel }
+import ./rows { RowWaiver, Version, answer, compare, strangers, with_relatives }
 
 test "a run with no differences takes one line" {
   expect "{compare(strangers(), ["aaa"])}" == "1 input: 1 agreed, 0 waived, 0 disputed"
+}
+
+fn is_anything(_example: Example<Version, Text, u8>) -> Bool { true }
+
+test "the heading writes all four counts alike" {
+  rows =
+    List<Text>.filled(1760, "aaa") + List<Text>.filled(1001, "aab") + List<Text>.filled(1240, "aba")
+  waiver = RowWaiver { reason: "known", camps: [[:legacy, :port], [:rewrite]], covers: is_anything }
+  expect "{compare(strangers(), rows, [waiver])}".lines()[0]
+    == "4,001 inputs: 1,760 agreed, 1,001 waived, 1,240 disputed"
 }
 
 test "each group says why nobody is blamed, and text is quoted" {
