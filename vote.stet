@@ -8,6 +8,7 @@ pub module
 import ./ballot
 import ./panel as panels
 import ./piles { Piles }
+import ./proposals
 import ./report as reports
 import ./split { Split }
 import ./waivers as waiving { Tracked }
@@ -22,6 +23,9 @@ pub type WaiverProblem = waiving.WaiverProblem
 pub type WaiverUse = reports.WaiverUse
 pub type Group<V: Key + Copy + Owned, I: Copy + Owned, O: Copy + Owned> = reports.Group<V, I, O>
 pub type Report<V: Key + Copy + Owned, I: Copy + Owned, O: Copy + Owned> = reports.Report<V, I, O>
+pub type TextRemovals = proposals.TextRemovals
+pub type ListRemovals<T: Copy + Owned> = proposals.ListRemovals<T>
+pub type InOrder<I: Copy + Owned> = proposals.InOrder<I>
 
 // Runs every version on every input. `same` says whether two answers are equivalent, and `size`
 // measures an input, so that each group's example can be its smallest.
@@ -225,6 +229,17 @@ pub fn Poll.report(self) -> Report<V, I, O> {
     }),
   }
 }
+
+// Proposes the text with one stretch removed. Longer stretches come first, and the last are the
+// single characters. No character is ever split.
+pub fn text_removals(text: Text) -> TextRemovals { TextRemovals.new(text) }
+
+// Proposes the list with one stretch removed. Longer stretches come first, and the last are the
+// single items.
+pub fn list_removals<T: Copy + Owned>(items: List<T>) -> ListRemovals<T> { ListRemovals.new(items) }
+
+// Proposes these inputs, for when there are few enough to build at once.
+pub fn in_order<I: Copy + Owned>(take inputs: List<I>) -> InOrder<I> { InOrder.new(inputs) }
 
 // Every two of the input's answers are equivalent, both ways round.
 spec fn is_agreed<V: Key + Copy + Owned, I, O: Owned, E>(
