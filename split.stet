@@ -44,6 +44,13 @@ pub fn Split.by_answers<O>(answers: [O], same: pure fn(O, O) -> Bool) -> Split {
   Split.new(answers.size, (a, b) => same(answers[a], answers[b]))
 }
 
+// The split in which two versions agree if one of these camps names them both.
+pub fn Split.by_camps<V: Equal>(versions: [V], camps: [List<V>]) -> Split {
+  Split.new(versions.size, (a, b) => {
+    camps.any(camp => camp.has(versions[a]) and camp.has(versions[b]))
+  })
+}
+
 pub fn Split.size(self) -> Size { @agreement.size }
 
 pub fn Split.agree(self, a: Int, b: Int) -> Bool {

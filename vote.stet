@@ -6,6 +6,8 @@
 pub module
 
 import ./ballot
+import ./cuts { Dispute }
+import ./findings
 import ./panel as panels
 import ./piles { Piles }
 import ./proposals
@@ -23,6 +25,16 @@ pub type WaiverProblem = waiving.WaiverProblem
 pub type WaiverUse = reports.WaiverUse
 pub type Group<V: Key + Copy + Owned, I: Copy + Owned, O: Copy + Owned> = reports.Group<V, I, O>
 pub type Report<V: Key + Copy + Owned, I: Copy + Owned, O: Copy + Owned> = reports.Report<V, I, O>
+
+pub type Findings<V: Key + Copy + Owned, I: Copy + Owned, O: Copy + Owned> =
+  findings.Findings<V, I, O>
+
+pub type CutGroup<V: Key + Copy + Owned, I: Copy + Owned, O: Copy + Owned> =
+  findings.CutGroup<V, I, O>
+
+pub type Finding<V: Key + Copy + Owned, I: Copy + Owned, O: Copy + Owned> =
+  findings.Finding<V, I, O>
+
 pub type TextRemovals = proposals.TextRemovals
 pub type ListRemovals<T: Copy + Owned> = proposals.ListRemovals<T>
 pub type InOrder<I: Copy + Owned> = proposals.InOrder<I>
@@ -228,6 +240,58 @@ pub fn Poll.report(self) -> Report<V, I, O> {
       match_count: tracked.match_count,
     }),
   }
+}
+
+pub type CutError = too_few_inputs | negative_tries | different_waivers
+
+CutError is Shown {
+  fn text(self) -> Text {
+    match self {
+      :too_few_inputs => "cutting has to take at least one input from each group"
+      :negative_tries => "an input can't have fewer than zero tries"
+      :different_waivers => "cutting needs the waivers that the comparison had, in the same order"
+    }
+  }
+}
+
+// Cuts a report's disputed inputs down to what causes each dispute. `run`, `same`, `size` and
+// `waivers` are the comparison's. `propose` gives the simpler inputs to try in place of one, and
+// `fetch` gives the input that was at a position.
+//
+// If `run`, `fetch` or an iterator of proposals fails, so does this.
+pub fn cut<V: Key + Copy + Owned, I: Equal + Copy + Owned, O: Copy + Owned, P: Iterator of I, E>(
+  report: Report<V, I, O>,
+  run: fn(V, I) -> O fails E,
+  same: pure fn(O, O) -> Bool,
+  size: pure fn(I) -> Int,
+  propose: fn(I) -> P,
+  fetch: fn(Int) -> I fails E,
+  inputs_per_group: Int,
+  tries_per_input: Int,
+  waivers: [Waiver<V, I, O>] = [],
+) -> Findings<V, I, O> fails E | P.Failure | CutError {
+  if inputs_per_group < 1 { fail CutError.too_few_inputs }
+  if tries_per_input < 0 { fail CutError.negative_tries }
+
+  // With a waiver left out, a cut could end at a difference that has already been accepted.
+  if waivers.map(waiver => waiver.reason) != report.waivers.map(waiver => waiver.reason) {
+    fail CutError.different_waivers
+  }
+
+  groups = report.disputes.map(group => {
+    dispute = Dispute.new(group, waivers)
+    findings.gather(group, inputs_per_group, position => {
+      input = if position == group.smallest.position {
+        group.smallest.input
+      } else {
+        fetch(position)
+      }
+
+      dispute.cut(input, position, run, same, size, propose, tries_per_input)
+    })
+  })
+
+  Findings { groups }
 }
 
 // Proposes the text with one stretch removed. Longer stretches come first, and the last are the

@@ -72,10 +72,7 @@ fn split_of<V: Key + Shown + Copy + Owned>(panel: Panel<V>, camps: [List<V>]) ->
     if not camps.any(camp => camp.has(version)) { fail :missing_version("{version}") }
   }
 
-  split = Split.new(panel.versions.size, (a, b) => {
-    camps.any(camp => camp.has(panel.versions[a]) and camp.has(panel.versions[b]))
-  })
-
+  split = Split.by_camps(panel.versions, camps)
   if split.is_unanimous() { fail :no_difference }
   split
 }

@@ -1,0 +1,139 @@
+import vote { CutError, CutGroup, Example, Finding, Poll }
+import ./numbers { compare, cut, port_differs_from_7, port_waiver, simpler, two_disputes }
+import ./rows { Version, strangers }
+
+// Each finding's input and positions, and whether it's finished.
+fn found<I: Copy + Owned, O: Copy + Owned>(
+  group: CutGroup<Version, I, O>,
+) -> List<(I, List<Int>, Bool)> {
+  group.findings.map(finding => (finding.input, finding.positions, finding.is_finished))
+}
+
+fn has_two_bugs(version: Version, line: Text) -> Bool {
+  version == :port and (line.contains("&") or line.contains("<<"))
+}
+
+fn cut_lines(count: Int) -> CutGroup<Version, Text, Bool> {
+  lines: List<Text> = ["one << two", "plain", "rock & roll", "R&D", "this & that"]
+  report = vote.compare(strangers(), lines, has_two_bugs, (a, b) => a == b, line => line.size)
+  result = vote.cut(
+    report,
+    run: has_two_bugs,
+    same: (a, b) => a == b,
+    size: line => line.size,
+    propose: vote.text_removals,
+    fetch: at => lines[at],
+    inputs_per_group: count,
+    tries_per_input: 1000,
+  )
+
+  expect report.disputes[0].smallest.input == "R&D" and result.groups.size == 1
+  result.groups[0]
+}
+
+test "two bugs in one group make two findings, and the commoner comes first" {
+  group = cut_lines(10)
+  expect found(group) == [("&", [2, 3, 4], true), ("<<", [0], true)]
+  expect group.not_taken == 0 and group.not_reproduced.is_empty()
+}
+
+test "the example is taken first, and then the others by position" {
+  expect found(cut_lines(1)) == [("&", [3], true)] and cut_lines(1).not_taken == 3
+  expect found(cut_lines(2)) == [("<<", [0], true), ("&", [3], true)]
+    and cut_lines(2).not_taken == 2
+  expect cut_lines(0) fails :too_few_inputs
+}
+
+test "a proposal is only run if it's smaller, and then once by each version" {
+  var calls = List<(Version, Int)>()
+  result = cut(compare([40], port_differs_from_7), [40], tries: 10, run: (version, n) => {
+    calls.push((version, n))
+    port_differs_from_7(version, n)
+  })
+
+  answers = Map<Version, Int>.of_pairs([(:legacy, 7), (:port, -7), (:rewrite, 7)])
+  expect result.groups[0].findings
+    == [Finding { input: 7, size: 7, answers, positions: [0], is_finished: true }]
+  expect calls
+    == [40, 20, 10, 5, 9, 4, 8, 4, 7, 3, 6].flat_map(n => Version.all.map(version => (version, n)))
+}
+
+test "a cut stops at the limit if it needs another try" {
+  (tries, expected) = each((9, 7), (3, 10), (0, 40))
+  result = cut(compare([40], port_differs_from_7), [40], port_differs_from_7, tries: tries)
+  expect found(result.groups[0]) == [(expected, [0], false)]
+}
+
+fn is_below_12(example: Example<Version, Int, Int>) -> Bool { example.input < 12 }
+
+test "a cut stays clear of what's waived, and doesn't use the waiver" {
+  inputs = [40, 8].first_items(each(1, 2))
+  waivers = [port_waiver(is_below_12)]
+  report = compare(inputs, port_differs_from_7, waivers)
+  expect cut(report, inputs, port_differs_from_7, waivers).groups.map(found) == [[(12, [0], true)]]
+  expect report.waivers[0].match_count == inputs.size - 1
+}
+
+test "a cut keeps its own group's split, whatever the verdict" {
+  result = cut(compare([40, 9], two_disputes), [40, 9], two_disputes)
+  expect result.groups.map(group => group.verdict) == [:outliers([:port]), :tie]
+  expect result.groups[0].camps == [[:legacy, :rewrite], [:port]]
+  expect result.groups.map(found) == [[(12, [0], true)], [(7, [1], true)]]
+}
+
+test "an input from a poll that no longer shows the dispute isn't cut" {
+  inputs = [40, 3, 30]
+  var poll = Poll<Version, Int, Int>.new(strangers())
+  for input in inputs {
+    _ = poll.add(input, port_differs_from_7, (a, b) => a == b, n => n)
+  }
+
+  result = cut(poll.report(), inputs, (version, n) => {
+    if n == 40 { n } else { port_differs_from_7(version, n) }
+  })
+
+  expect result.groups[0].not_reproduced == [0] and found(result.groups[0]) == [(7, [2], true)]
+  expect poll.report().disputed == 2
+}
+
+data Broken { on: Int }
+
+test "a version's failure fails the step, and leaves the report" {
+  report = compare([40], port_differs_from_7)
+  expect cut(report, [40], (version, n) => {
+    if version == :rewrite and n == 5 { fail Broken { on: n } }
+    port_differs_from_7(version, n)
+  }) fails Broken { on: 5 }
+
+  expect report.disputed == 1 and report.disputes[0].smallest.input == 40
+}
+
+fn fetch_nothing(position: Int) -> Int { fail Broken { on: position } }
+
+test "a failure to fetch fails the step, and the example needs no fetching" {
+  report = compare([30, 40], port_differs_from_7)
+  expect vote.cut(
+    report,
+    port_differs_from_7,
+    (a, b) => a == b,
+    n => n,
+    simpler,
+    fetch_nothing,
+    2,
+    9,
+  ) fails Broken { on: 1 }
+}
+
+test "bad limits and the wrong waivers are refused before anything runs" {
+  inputs = [40].first_items(each(0, 1))
+  waiver = port_waiver(is_below_12)
+  report = compare(inputs, port_differs_from_7, [waiver])
+  expect cut(report, inputs, never_run, [waiver], count: each(0, -1)) fails :too_few_inputs
+  expect cut(report, inputs, never_run, [waiver], tries: -1) fails :negative_tries
+  expect cut(report, inputs, never_run) fails :different_waivers
+  expect cut(report, inputs, never_run, [
+    vote.Waiver { ..waiver, reason: "new" },
+  ]) fails :different_waivers
+}
+
+fn never_run(_version: Version, _n: Int) -> Int { panic("it was run") }
