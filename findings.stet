@@ -4,10 +4,26 @@ import ./ballot { Verdict }
 import ./cuts { Cut }
 import ./piles { Example }
 import ./report { Group }
+import ./summary
 
 pub data Findings<V: Key + Copy + Owned, I: Copy + Owned, O: Copy + Owned> {
   // One for each of the report's disputes, in the same order.
   groups: List<CutGroup<V, I, O>>,
+}
+
+pub Findings<V: Shown, I: Shown, O: Shown> is Shown {
+  fn text(self) -> Text {
+    summary.write_findings(self, summary.literal, summary.literal)
+  }
+}
+
+// The text that findings print as, for inputs or answers that need a wording of their own.
+pub fn Findings.text_by<V: Key + Shown + Copy + Owned, I: Copy + Owned, O: Copy + Owned>(
+  self,
+  show_input: pure fn(I) -> Text,
+  show_answer: pure fn(O) -> Text,
+) -> Text {
+  summary.write_findings(self, show_input, show_answer)
 }
 
 // Each of the group's inputs is in exactly one finding, not reproduced, or not taken.

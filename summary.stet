@@ -1,6 +1,7 @@
-// Writes a report for people to read.
+// Writes a report, or what cutting found, for people to read.
 
 import ./ballot { Verdict }
+import ./findings { Findings }
 import ./report { Group, Report }
 
 pub fn write<V: Key + Shown + Copy + Owned, I: Copy + Owned, O: Copy + Owned>(
@@ -17,7 +18,7 @@ pub fn write<V: Key + Shown + Copy + Owned, I: Copy + Owned, O: Copy + Owned>(
   var lines: List<Text> = ["{inputs(report.total)}: {counts.join(", ")}"]
 
   for group in report.disputes {
-    lines.push("\nDisputed on {inputs(group.positions.size)}: {explain(group.verdict)}")
+    lines.push(dispute_heading(group.positions.size, group.verdict))
     lines.append(example_lines(group, show_input, show_answer))
   }
 
@@ -40,8 +41,7 @@ pub fn write<V: Key + Shown + Copy + Owned, I: Copy + Owned, O: Copy + Owned>(
   lines.join("\n")
 }
 
-// The smallest input, and then a line for each camp. Every member's answer is shown, since
-// equivalent answers needn't look alike.
+// The smallest input, and then a line for each camp.
 fn example_lines<V: Key + Shown + Copy + Owned, I: Copy + Owned, O: Copy + Owned>(
   group: Group<V, I, O>,
   show_input: pure fn(I) -> Text,
@@ -49,13 +49,62 @@ fn example_lines<V: Key + Shown + Copy + Owned, I: Copy + Owned, O: Copy + Owned
 ) -> List<Text> {
   example = group.smallest
   var lines: List<Text> = ["  smallest: {show_input(example.input)} (position {example.position})"]
-  for at, camp in group.camps {
-    label = group.votes.get(at)?.with_noun("vote", "votes") else "camp"
-    answers = camp.map(version => "{version} = {show_answer(example.answers[version])}")
-    lines.push("  {label}: {answers.join(", ")}")
+  for line in camp_lines(group.camps, group.votes, example.answers, show_answer) {
+    lines.push("  {line}")
   }
 
   lines
+}
+
+pub fn write_findings<V: Key + Shown + Copy + Owned, I: Copy + Owned, O: Copy + Owned>(
+  findings: Findings<V, I, O>,
+  show_input: pure fn(I) -> Text,
+  show_answer: pure fn(O) -> Text,
+) -> Text {
+  total = findings.groups.sum(group => group.findings.size)
+  var lines: List<Text> = [
+    "{findings.groups.size.with_noun("disputed group")}: {total.with_noun("finding")}",
+  ]
+
+  for group in findings.groups {
+    count = group.findings.sum(finding => finding.positions.size)
+      + group.not_reproduced.size
+      + group.not_taken
+    lines.push(dispute_heading(count, group.verdict))
+    for finding in group.findings {
+      mark = if finding.is_finished { "" } else { ", stopped at the limit" }
+      lines.push("  finding: {show_input(finding.input)} ({positions(finding.positions)}){mark}")
+      for line in camp_lines(group.camps, group.votes, finding.answers, show_answer) {
+        lines.push("    {line}")
+      }
+    }
+
+    if not group.not_reproduced.is_empty() {
+      lines.push("  not reproduced: {positions(group.not_reproduced)}")
+    }
+
+    if group.not_taken > 0 { lines.push("  not taken: {inputs(group.not_taken)}") }
+  }
+
+  lines.join("\n")
+}
+
+// Every member's answer is shown, since equivalent answers needn't look alike.
+fn camp_lines<V: Key + Shown + Copy + Owned, O: Copy + Owned>(
+  camps: [List<V>],
+  votes: [Int],
+  answers: Map<V, O>,
+  show_answer: pure fn(O) -> Text,
+) -> List<Text> {
+  List.filled_by(camps.size, at => {
+    label = votes.get(at)?.with_noun("vote", "votes") else "camp"
+    members = camps[at].map(version => "{version} = {show_answer(answers[version])}")
+    "{label}: {members.join(", ")}"
+  })
+}
+
+fn dispute_heading<V: Shown>(count: Int, verdict: Verdict<V>) -> Text {
+  "\nDisputed on {inputs(count)}: {explain(verdict)}"
 }
 
 fn explain<V: Shown>(verdict: Verdict<V>) -> Text {
@@ -75,6 +124,11 @@ fn explain<V: Shown>(verdict: Verdict<V>) -> Text {
 }
 
 fn inputs(count: Int) -> Text { count.with_noun("input", "inputs") }
+
+fn positions(all: [Int]) -> Text {
+  noun = if all.size == 1 { "position" } else { "positions" }
+  "{noun} {all.map(position => "{position}").join(", ")}"
+}
 
 // Prints a value as a list prints its items. That quotes and escapes text, so that an empty input
 // or a tab can be seen.

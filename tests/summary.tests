@@ -1,4 +1,5 @@
 import vote { Example, Panel }
+import ./numbers { port_differs_from_7, two_disputes }
 import ./rows { RowWaiver, Version, answer, compare, strangers, with_relatives }
 
 test "a run with no differences takes one line" {
@@ -54,4 +55,49 @@ test "every outlier is named" {
 test "a long input is shown whole" {
   row = "aab" + "é.".repeat(5000)
   expect "{compare(strangers(), [row])}".contains("smallest: \"{row}\" (position 0)")
+}
+
+test "findings print like a report, and say which cuts stopped and what was left" {
+  inputs = [12, 9, 400, 13, 99, 98, 50, 60]
+  report = numbers.compare(inputs, two_disputes)
+  result = numbers.cut(report, inputs, count: 5, tries: 4, run: (version, n) => {
+    if 98 <= n <= 99 { n } else { two_disputes(version, n) }
+  })
+
+  expect "{result}" == """
+    2 disputed groups: 3 findings
+
+    Disputed on 7 inputs: the likely outlier is port
+      finding: 12 (positions 0, 3)
+        2 votes: legacy = 12, rewrite = 12
+        1 vote: port = -12
+      finding: 25 (position 2), stopped at the limit
+        2 votes: legacy = 25, rewrite = 25
+        1 vote: port = -25
+      not reproduced: positions 4, 5
+      not taken: 2 inputs
+
+    Disputed on 1 input: it's a tie, so nobody is blamed
+      finding: 7 (position 1), stopped at the limit
+        1 vote: legacy = 7
+        1 vote: port = 8
+        1 vote: rewrite = 9
+    """
+}
+
+test "a caller can word the values in findings" {
+  result = numbers.cut(numbers.compare([40], port_differs_from_7), [40], port_differs_from_7)
+  expect result.text_by(n => "#{n}", n => "<{n}>") == """
+    1 disputed group: 1 finding
+
+    Disputed on 1 input: the likely outlier is port
+      finding: #7 (position 0)
+        2 votes: legacy = <7>, rewrite = <7>
+        1 vote: port = <-7>
+    """
+}
+
+test "with no disputes, findings take one line" {
+  result = numbers.cut(numbers.compare([3], port_differs_from_7), [3], port_differs_from_7)
+  expect "{result}" == "0 disputed groups: 0 findings"
 }
