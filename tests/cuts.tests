@@ -137,3 +137,80 @@ test "bad limits and the wrong waivers are refused before anything runs" {
 }
 
 fn never_run(_version: Version, _n: Int) -> Int { panic("it was run") }
+
+// Input 0 may be cut to 20 and input 1 to 10, going by each proposal's own size and answers.
+fn is_below_its_floor(example: Example<Version, Int, Int>) -> Bool {
+  floor = [20, 10][example.position]
+  example.size < floor and example.answers[:port] > -floor
+}
+
+test "a waiver sees a proposal's size and answers, and the position that it came from" {
+  waivers = [port_waiver(is_below_its_floor)]
+  report = compare([50, 40], port_differs_from_7, waivers)
+  expect cut(report, [50, 40], port_differs_from_7, waivers).groups.map(found)
+    == [[(20, [0], true), (10, [1], true)]]
+}
+
+test "a finding is finished if any of its cuts is, whichever came first" {
+  // Four tries finish a cut from 8 or from 14. From 9, they only just reach 7.
+  inputs = each([8, 9], [14, 9])
+  result = cut(compare(inputs, port_differs_from_7), inputs, port_differs_from_7, tries: 4)
+  expect found(result.groups[0]) == [(7, [0, 1], true)]
+}
+
+test "a finding is no larger than any input that led to it, even if equal inputs differ in size" {
+  // The example, 1, ends at -0, which equals the other input but is larger.
+  inputs = [1.0, 0.0]
+  report = vote.compare(strangers(), inputs, is_port, (a, b) => a == b, _ => 0)
+  result = vote.cut(
+    report,
+    run: is_port,
+    same: (a, b) => a == b,
+    size: x => if x == 0.0 { Int(x.bits() != 0) } else { 2 },
+    propose: _ => vote.in_order<F64>([-0.0]),
+    fetch: at => inputs[at],
+    inputs_per_group: 2,
+    tries_per_input: 9,
+  )
+
+  expect result.groups[0].findings.map(
+    finding => (finding.input.bits(), finding.size, finding.positions)
+  ) == [(0, 0, [0, 1])]
+}
+
+fn is_port<I>(version: Version, _input: I) -> Bool { version == :port }
+
+// A Path has no ==.
+test "inputs that can't be compared for equality can still be put to the vote" {
+  inputs: List<Path> = ["a.txt"]
+  expect vote.compare(strangers(), inputs, is_port, (a, b) => a == b, _ => 0).disputed == 1
+}
+
+// A caller's own iterator, which counts down and fails at 20.
+type Countdown { last: Int }
+
+Countdown is Iterator {
+  fn next(edit self) -> Int? fails Broken {
+    @last -= 1
+    if @last == 20 { fail Broken { on: 20 } }
+    @last
+  }
+}
+
+data Missing {}
+
+fn fetch_missing(_position: Int) -> Int { fail Missing {} }
+
+test "proposals can come from a caller's own iterator, whose failure fails the step" {
+  report = compare([40], port_differs_from_7)
+  expect vote.cut(
+    report,
+    port_differs_from_7,
+    (a, b) => a == b,
+    n => n,
+    n => Countdown { last: n },
+    fetch_missing,
+    1,
+    99,
+  ) fails Broken { on: 20 }
+}

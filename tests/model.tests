@@ -1,7 +1,7 @@
 // Compares the package with a slow, plain model, which calls none of its code.
 
 import random
-import vote { Example, Group, Panel, Poll, Status, Verdict, Waiver }
+import vote { CutGroup, Example, Finding, Group, Panel, Poll, Status, Verdict, Waiver }
 
 // A version is an index into a row's answers, which needn't be its position on the panel.
 type Version = Int
@@ -95,14 +95,17 @@ fn answer(version: Version, row: Row) -> Int { row.answers[version] }
 
 fn is_up_to(example: Example<Version, Row, Int>, limit: Int) -> Bool { example.input.size <= limit }
 
-fn check(model: Model, rows: [Row]) {
-  panel = Panel.new(model.versions, model.related)
-  waivers = model.accepted.map(one => Waiver<Version, Row, Int> {
+fn Model.waivers(self) -> List<Waiver<Version, Row, Int>> {
+  @accepted.map(one => Waiver<Version, Row, Int> {
     reason: "{one}",
-    camps: model.camps_of(one.like),
+    camps: @camps_of(one.like),
     covers: is_up_to(_, one.up_to),
   })
+}
 
+fn check(model: Model, rows: [Row]) {
+  panel = Panel.new(model.versions, model.related)
+  waivers = model.waivers()
   report =
     vote.compare(panel, rows, answer, (x, y) => model.same.holds(x, y), row => row.size, waivers)
   statuses = rows.map(row => model.status_of(row))
@@ -233,4 +236,117 @@ test "large panels, long families and many waivers match the model" {
   })
 
   check(Model { versions, related, same }.accepting(accepted), rows)
+}
+
+// A row's proposals are about half of the pool, whatever their sizes, and depend on the row.
+fn proposals_for(row: Row, pool: [Row]) -> List<Row> {
+  pool.filter(other => (other.size + other.answers[0] + row.answers.sum()) % 2 == 0)
+}
+
+fn Model.shows(self, row: Row, example: Row) -> Bool {
+  @allies(row) == @allies(example) and @status_of(row) == :disputed
+}
+
+data Ending { row: Row, is_finished: Bool, tried: List<Row> }
+
+fn Model.cut(self, row: Row, pool: [Row], tries: Int) -> Ending {
+  smaller = proposals_for(row, pool).filter(other => other.size < row.size)
+  tried = smaller.first_items(tries)
+  at = tried.find_where(other => @shows(other, row))
+    else return Ending { row, is_finished: tried.size == smaller.size, tried }
+
+  rest = @cut(tried[at], pool, tries - at - 1)
+  Ending { ..rest, tried: tried[..at + 1] + rest.tried }
+}
+
+// Returns the group as it should be cut, and adds each row that has to be run to `runs`.
+fn Model.cut_group(
+  self,
+  group: Group<Version, Row, Int>,
+  rows: [Row],
+  pool: [Row],
+  count: Int,
+  tries: Int,
+  edit runs: List<Row>,
+) -> CutGroup<Version, Row, Int> {
+  taken = group.positions.sorted_by(at => at != group.smallest.position).first_items(count).list()
+  var endings = Map<Int, Ending>()
+  for at in taken {
+    runs.push(rows[at])
+    if not @shows(rows[at], group.smallest.input) { continue }
+    endings[at] = @cut(rows[at], pool, tries)
+    runs.extend(endings[at].tried)
+  }
+
+  by_row = endings.keys().sorted().group_by(at => endings[at].row)
+  findings = by_row.map((row, positions) => Finding<Version, Row, Int> {
+    input: row,
+    size: row.size,
+    answers: Map.of(@versions, version => (version, row.answers[version])),
+    positions,
+    is_finished: positions.any(at => endings[at].is_finished),
+  })
+
+  CutGroup {
+    camps: group.camps,
+    votes: group.votes,
+    verdict: group.verdict,
+    findings: findings.sorted_by(finding => -finding.positions.size),
+    not_reproduced: group.positions.filter(at => taken.has(at) and not endings.has(at)),
+    not_taken: group.positions.count(at => not taken.has(at)),
+  }
+}
+
+test "findings, and the runs that led to them, match the model's" {
+  versions = each(2, 3, 5, 9)
+  same = each(Equivalence.all)
+  var rng = random.new(u64(versions * 1000 + Int(same) * 100 + each(0..20)))
+  count = [1, 2, 5, Int.max_value()][rng.below(4)]
+  tries = [0, 1, 3, 8, Int.max_value()][rng.below(5)]
+
+  // Few kinds of answers make large groups, in which many proposals show the dispute.
+  kinds = List.filled_by(4, _ => random_answers(edit rng, versions))
+  pool = List.filled_by(30, _ => Row { answers: kinds[rng.below(4)], size: rng.below(12) - 3 })
+  rows = List.filled_by(30, _ => pool[rng.below(30)])
+  accepted = List.filled_by(rng.below(4), _ => Accepted {
+    like: pool[rng.below(30)],
+    up_to: rng.below(6) - 3,
+  })
+
+  var order = List.filled_by(versions, version => version)
+  rng.shuffle(edit order)
+  model = Model { versions: order, related: [[0, versions / 2]], same }.accepting(accepted)
+  waivers = model.waivers()
+  report = vote.compare(
+    Panel.new(order, model.related),
+    rows,
+    answer,
+    (x, y) => same.holds(x, y),
+    row => row.size,
+    waivers,
+  )
+
+  // Some rows have changed by the time that they're fetched.
+  var fetched = rows.map(row => if rng.below(5) == 0 { pool[rng.below(30)] } else { row })
+  for group in report.disputes { fetched[group.smallest.position] = group.smallest.input }
+
+  var calls = List<(Version, Row)>(), runs = List<Row>()
+  result = vote.cut(
+    report,
+    run: (version, row) => {
+      calls.push((version, row))
+      answer(version, row)
+    },
+    same: (x, y) => same.holds(x, y),
+    size: row => row.size,
+    propose: row => vote.in_order(proposals_for(row, pool)),
+    fetch: at => fetched[at],
+    inputs_per_group: count,
+    tries_per_input: tries,
+    waivers: waivers,
+  )
+
+  expect result.groups
+    == report.disputes.map(group => model.cut_group(group, fetched, pool, count, tries, edit runs))
+  expect calls == runs.flat_map(row => order.map(version => (version, row)))
 }
