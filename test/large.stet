@@ -38,7 +38,87 @@ fn many_groups() {
   }
 }
 
+// Cuts an input that version 1 alone gets wrong, which has to finish within 10 seconds.
+fn cut_long_input<I: Equal + Copy + Owned, P: Iterator of I>(
+  input: I,
+  is_wrong: fn(I) -> Bool,
+  size: pure fn(I) -> Int,
+  propose: fn(I) -> P,
+  expected: I,
+) {
+  start = Clock.monotonic()
+  report = vote.compare(
+    Panel<Int>.new([0, 1, 2]),
+    [input],
+    run: (version, one) => version == 1 and is_wrong(one),
+    same: (a, b) => a == b,
+    size: size,
+  )
+
+  result = vote.cut(
+    report,
+    run: (version, one) => version == 1 and is_wrong(one),
+    same: (a, b) => a == b,
+    size: size,
+    propose: propose,
+    fetch: _ => input,
+    inputs_per_group: 10,
+    tries_per_input: 1000,
+  )
+
+  elapsed = Clock.monotonic() - start
+  [finding] = result.groups[0].findings else fail Wrong { what: "there isn't one finding" }
+  if finding.input != expected or not finding.is_finished or elapsed > 10s {
+    fail Wrong { what: "cut to a size of {finding.size} in {elapsed}" }
+  }
+}
+
+fn long_inputs() {
+  cut_long_input(
+    "x".repeat(50_000) + "é" + "x".repeat(49_999),
+    is_wrong: text => text.contains("é"),
+    size: text => text.size,
+    propose: vote.text_removals,
+    expected: "é",
+  )
+
+  cut_long_input(
+    List.filled_by(100_000, n => Int(n)),
+    is_wrong: items => items.has(17) and items.has(99_000),
+    size: items => items.size,
+    propose: vote.list_removals,
+    expected: [17, 99_000],
+  )
+}
+
+// All of 200,000 disputed inputs are taken, and each is cut to its last three digits.
+fn many_cuts() {
+  report = vote.compare(
+    Panel<Int>.new([0, 1]),
+    List.filled_by(200_000, n => Int(n)),
+    run: (version, _) => version,
+    same: (a, b) => a == b,
+    size: n => n,
+  )
+
+  result = vote.cut(
+    report,
+    run: (version, _) => version,
+    same: (a, b) => a == b,
+    size: n => n,
+    propose: n => vote.in_order([n % 1000]),
+    fetch: position => position,
+    inputs_per_group: 200_000,
+    tries_per_input: 1,
+  )
+
+  counts = result.groups[0].findings.map(finding => (finding.input, finding.positions.size))
+  if counts != List.filled_by(1000, n => (Int(n), 200)) { fail Wrong { what: "{counts}" } }
+}
+
 fn main() {
   many_inputs()
   many_groups()
+  long_inputs()
+  many_cuts()
 }
