@@ -58,20 +58,27 @@ pub fn gather<V: Key + Copy + Owned, I: Equal + Copy + Owned, O: Copy + Owned, E
 ) -> CutGroup<V, I, O> fails E {
   require max_inputs >= 1
 
-  first = group.smallest.position
-  taken =
-    [first] + group.positions.filter(position => position != first).first_items(max_inputs - 1)
+  claim if succeeds { result.accounts_for(group, max_inputs) }
+  claim if succeeds {
+    result.camps == group.camps and result.votes == group.votes and result.verdict == group.verdict
+  }
+
+  taken = starting_with(group.smallest.position, group.positions, max_inputs)
   var findings = List<Finding<V, I, O>>(), not_reproduced = List<Int>()
-  for position in taken {
+  for at, position in taken {
+    invariant total(findings) + not_reproduced.size == at
+    invariant every other: Int {
+      times_found(findings, other) + not_reproduced.count_of(other) == taken[..at].count_of(other)
+    }
+
     if cut_at(position) is some(cut) {
-      file(edit findings, cut)
+      file(edit findings, position, cut)
     } else {
       not_reproduced.push(position)
     }
   }
 
-  for edit finding in findings { finding.positions.sort() }
-  findings.sort_by(finding => (-finding.positions.size, finding.positions[0]))
+  put_in_order(edit findings)
   not_reproduced.sort()
   CutGroup {
     camps: group.camps,
@@ -83,12 +90,46 @@ pub fn gather<V: Key + Copy + Owned, I: Equal + Copy + Owned, O: Copy + Owned, E
   }
 }
 
+// At most `count` of the positions, with `first` moved to the front.
+fn starting_with(first: Int, positions: [Int], count: Int) -> List<Int> {
+  require count >= 1
+
+  claim if positions.count_of(first) == 1 {
+    result.size == min(count, positions.size)
+      and result.count_of(first) == 1
+      and every position: Int { result.count_of(position) <= positions.count_of(position) }
+  }
+
+  at = positions.find(first) else panic("a group lists its example")
+  var all = [first] + positions[..at] + positions[at + 1..]
+  all.truncate(count)
+  all
+}
+
+fn put_in_order<V: Key + Copy + Owned, I: Copy + Owned, O: Copy + Owned>(
+  edit findings: List<Finding<V, I, O>>,
+) {
+  claim total(findings) == total(old findings)
+  claim every position: Int {
+    times_found(findings, position) == times_found(old findings, position)
+  }
+
+  for edit finding in findings { finding.positions.sort() }
+  findings.sort_by(finding => (-finding.positions.size, finding.positions[0]))
+}
+
 // Adds a cut to the finding whose input is equal to its own, or makes it a new one.
 fn file<V: Key + Copy + Owned, I: Equal + Copy + Owned, O: Copy + Owned>(
   edit findings: List<Finding<V, I, O>>,
+  position: Int,
   take cut: Cut<V, I, O>,
 ) {
-  Example { position, size, input, answers } = take cut.example
+  claim total(findings) == total(old findings) + 1
+  claim every other: Int {
+    times_found(findings, other) == times_found(old findings, other) + Int(other == position)
+  }
+
+  Example { size, input, answers, .. } = take cut.example
   at = findings.find_where(finding => finding.input == input) else {
     findings.push(Finding {
       input,
@@ -107,4 +148,35 @@ fn file<V: Key + Copy + Owned, I: Equal + Copy + Owned, O: Copy + Owned>(
 
   // Equal inputs can differ in size, as 0 and -0 do when they're measured by their bits.
   if size < finding.size { finding = Finding { ..finding, input, size, answers } }
+}
+
+// As many inputs were taken as the limit allows, starting with the example. Each of those is listed
+// once, in a finding or as not reproduced, and the rest are counted as not taken.
+internal spec fn CutGroup.accounts_for(self, group: Group<V, I, O>, max_inputs: Int) -> Bool {
+  opaque
+  if group.positions.count_of(group.smallest.position) != 1 { return true }
+  taken = total(@findings) + @not_reproduced.size
+  taken == min(max_inputs, group.positions.size)
+    and taken + @not_taken == group.positions.size
+    and @times_listed(group.smallest.position) == 1
+    and every position: Int {
+      @times_listed(position) <= group.positions.count_of(position)
+    }
+}
+
+spec fn CutGroup.times_listed(self, position: Int) -> Int {
+  times_found(@findings, position) + @not_reproduced.count_of(position)
+}
+
+spec fn total<V: Key + Copy + Owned, I: Copy + Owned, O: Copy + Owned>(
+  findings: [Finding<V, I, O>],
+) -> Int {
+  findings.sum(finding => finding.positions.size)
+}
+
+spec fn times_found<V: Key + Copy + Owned, I: Copy + Owned, O: Copy + Owned>(
+  findings: [Finding<V, I, O>],
+  position: Int,
+) -> Int {
+  findings.sum(finding => finding.positions.count_of(position))
 }

@@ -2,7 +2,7 @@
 
 import ./ballot
 import ./split { Camp, Split }
-import ./vote { Example, Panel, Report, Waiver, WaiverError }
+import ./vote { CutError, Example, Findings, Panel, Report, Waiver, WaiverError }
 
 // However many relatives give an answer, they add up to no more than one vote.
 pub proof fn relatives_have_one_vote(families: [Int], camp: Camp) {
@@ -89,5 +89,29 @@ pub fn compare_anything(
       camps: waivers[at].1,
       covers: is_covered(_, at),
     }),
+  )
+}
+
+// Each input's proposals are listed beside it, and a position that isn't in `stored` can't be
+// fetched.
+pub fn cut_anything(
+  report: Report<Int, AnyInput, Int>,
+  matches: Set<(Int, Int)>,
+  waivers: [Waiver<Int, AnyInput, Int>],
+  proposals: [(AnyInput, List<AnyInput>)],
+  stored: Map<Int, AnyInput>,
+  inputs_per_group: Int,
+  tries_per_input: Int,
+) -> Findings<Int, AnyInput, Int> fails NoResult | CutError {
+  vote.cut(
+    report,
+    run: (version, input) => input.answers.get(version) else fail NoResult {},
+    same: (a, b) => matches.has((a, b)),
+    size: input => input.size,
+    propose: input => vote.in_order(proposals.first_where(pair => pair.0 == input)?.1 else []),
+    fetch: position => stored.get(position) else fail NoResult {},
+    inputs_per_group: inputs_per_group,
+    tries_per_input: tries_per_input,
+    waivers: waivers,
   )
 }

@@ -46,6 +46,13 @@ pub fn Split.by_answers<O>(answers: [O], same: pure fn(O, O) -> Bool) -> Split {
 
 // The split in which two versions agree if one of these camps names them both.
 pub fn Split.by_camps<V: Equal>(versions: [V], camps: [List<V>]) -> Split {
+  claim result.size() == versions.size
+  claim every a, one in versions {
+    every b, other in versions {
+      result.agree(a, b) == (a == b or any camp in camps { camp.has(one) and camp.has(other) })
+    }
+  }
+
   Split.new(versions.size, (a, b) => {
     camps.any(camp => camp.has(versions[a]) and camp.has(versions[b]))
   })

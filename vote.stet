@@ -270,6 +270,13 @@ pub fn cut<V: Key + Copy + Owned, I: Equal + Copy + Owned, O: Copy + Owned, P: I
   tries_per_input: Int,
   waivers: [Waiver<V, I, O>] = [],
 ) -> Findings<V, I, O> fails E | P.Failure | CutError {
+  claim if inputs_per_group < 1 or tries_per_input < 0 { fails CutError }
+  claim if succeeds {
+    result.groups.size == report.disputes.size and every at, group in report.disputes {
+      result.groups[at].accounts_for(group, inputs_per_group)
+    }
+  }
+
   if inputs_per_group < 1 { fail CutError.too_few_inputs }
   if tries_per_input < 0 { fail CutError.negative_tries }
 
