@@ -20,6 +20,8 @@ pub data Cut<V: Key + Copy + Owned, I: Copy + Owned, O: Copy + Owned> {
 }
 
 pub fn Dispute.new(group: Group<V, I, O>, waivers: [Waiver<V, I, O>]) -> Dispute<V, I, O> {
+  claim result.stands_for(group, waivers)
+
   // An example has an answer from each version, in the panel's order.
   versions = group.smallest.answers.keys()
   split = Split.by_camps(versions, group.camps)
@@ -38,9 +40,19 @@ pub fn Dispute.cut<V: Key + Copy + Owned, I: Copy + Owned, O: Copy + Owned, P: I
   propose: fn(I) -> P,
   max_tries: Int,
 ) -> Cut<V, I, O>? fails E | P.Failure {
+  claim if succeeds and result is some(cut) {
+    @is_shown_by(cut.example, run, same, size)
+      and cut.example.position == position
+      and cut.example.size <= size(old input)
+  }
+
   var best = try @shown_by(input, position, run, same, size)
   var proposals = propose(best.input), tries = 0
   while proposals.next() is some(proposal) {
+    invariant @is_shown_by(best, run, same, size)
+      and best.position == position
+      and best.size <= size(old input)
+
     if size(proposal) >= best.size { continue }
     if tries >= max_tries { return Cut { example: best, is_finished: false } }
     tries += 1
@@ -60,8 +72,101 @@ fn Dispute.shown_by<V: Key + Copy + Owned, I: Copy + Owned, O: Copy + Owned, E>(
   same: pure fn(O, O) -> Bool,
   size: pure fn(I) -> Int,
 ) -> Example<V, I, O>? fails E {
+  claim if succeeds and result is some(example) {
+    @is_shown_by(example, run, same, size)
+      and example.position == position
+      and example.size == size(old input)
+  }
+
   answers = Map.of(@versions, version => (version, run(version, input)))
-  if Split.by_answers(answers.values(), same) != @split { return none }
+  if Split.by_answers(@versions.map(version => answers[version]), same) != @split { return none }
   example = Example { position, size: size(input), input, answers }
   if @waivers.any(waiver => waiver.covers(example)) { none } else { example }
+}
+
+// The example's answers split exactly as the group's do, and no waiver matches it.
+pub spec fn shows<V: Key + Copy + Owned, I: Copy + Owned, O: Copy + Owned, E>(
+  example: Example<V, I, O>,
+  group: Group<V, I, O>,
+  waivers: [Waiver<V, I, O>],
+  run: fn(V, I) -> O fails E,
+  same: pure fn(O, O) -> Bool,
+  size: pure fn(I) -> Int,
+) -> Bool {
+  opaque
+  versions = group.smallest.answers.keys()
+  is_real(example, versions, run, size)
+    and splits_into(example, versions, group.camps, same)
+    and every waiver in waivers {
+      not (splits_into(example, versions, waiver.camps, same) and waiver.covers(example))
+    }
+}
+
+// The example has its input's size, and each version's answer for it.
+spec fn is_real<V: Key + Copy + Owned, I: Copy + Owned, O: Copy + Owned, E>(
+  example: Example<V, I, O>,
+  versions: [V],
+  run: fn(V, I) -> O fails E,
+  size: pure fn(I) -> Int,
+) -> Bool {
+  example.size == size(example.input) and every version in versions {
+    run(version, example.input) returns answer
+      and identical(example.answers.get(version), some(answer))
+  }
+}
+
+spec fn splits_into<V: Key + Copy + Owned, I: Copy + Owned, O: Copy + Owned>(
+  example: Example<V, I, O>,
+  versions: [V],
+  camps: [List<V>],
+  same: pure fn(O, O) -> Bool,
+) -> Bool {
+  every a, one in versions {
+    every b, other in versions {
+      a == b
+        or agree(example, one, other, same)
+          == any camp in camps { camp.has(one) and camp.has(other) }
+    }
+  }
+}
+
+spec fn agree<V: Key + Copy + Owned, I: Copy + Owned, O: Copy + Owned>(
+  example: Example<V, I, O>,
+  one: V,
+  other: V,
+  same: pure fn(O, O) -> Bool,
+) -> Bool {
+  example.answers.get(one) is some(x)
+    and example.answers.get(other) is some(y)
+    and same(x, y)
+    and same(y, x)
+}
+
+// The dispute has the group's split, and every waiver for that split.
+pub spec fn Dispute.stands_for(self, group: Group<V, I, O>, waivers: [Waiver<V, I, O>]) -> Bool {
+  @versions == group.smallest.answers.keys()
+    and @split.is_named_by(@versions, group.camps)
+    and every waiver in waivers {
+      if @split.is_named_by(@versions, waiver.camps) {
+        any kept in @waivers { identical(kept, waiver) }
+      }
+    }
+}
+
+pub spec fn Dispute.is_shown_by<V: Key + Copy + Owned, I: Copy + Owned, O: Copy + Owned, E>(
+  self,
+  example: Example<V, I, O>,
+  run: fn(V, I) -> O fails E,
+  same: pure fn(O, O) -> Bool,
+  size: pure fn(I) -> Int,
+) -> Bool {
+  opaque
+  is_real(example, @versions, run, size)
+    and @split.size() == @versions.size
+    and (every a, one in @versions {
+      every b, other in @versions {
+        @split.agree(a, b) == (a == b or agree(example, one, other, same))
+      }
+    })
+    and every waiver in @waivers { not waiver.covers(example) }
 }

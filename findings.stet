@@ -1,10 +1,11 @@
 // What cutting a report's disputed inputs found.
 
 import ./ballot { Verdict }
-import ./cuts { Cut }
+import ./cuts { Cut, Dispute }
 import ./piles { Example }
 import ./report { Group }
 import ./summary
+import ./waivers { Waiver }
 
 pub data Findings<V: Key + Copy + Owned, I: Copy + Owned, O: Copy + Owned> {
   // One for each of the report's disputes, in the same order.
@@ -50,34 +51,56 @@ pub data Finding<V: Key + Copy + Owned, I: Copy + Owned, O: Copy + Owned> {
   is_finished: Bool,
 }
 
-// Cuts the inputs at the group's first few positions, starting with its example's.
-pub fn gather<V: Key + Copy + Owned, I: Equal + Copy + Owned, O: Copy + Owned, E>(
+// Cuts the group's example, and then its other inputs by position.
+pub fn cut_group<V: Key + Copy + Owned, I: Equal + Copy + Owned, O: Copy + Owned, P: Iterator of I, E>(
   group: Group<V, I, O>,
+  waivers: [Waiver<V, I, O>],
+  run: fn(V, I) -> O fails E,
+  same: pure fn(O, O) -> Bool,
+  size: pure fn(I) -> Int,
+  propose: fn(I) -> P,
+  fetch: fn(Int) -> I fails E,
   max_inputs: Int,
-  cut_at: fn(Int) -> Cut<V, I, O>? fails E,
-) -> CutGroup<V, I, O> fails E {
+  max_tries: Int,
+) -> CutGroup<V, I, O> fails E | P.Failure {
   require max_inputs >= 1
 
   claim if succeeds { result.accounts_for(group, max_inputs) }
+  claim if succeeds { result.is_judged_like(group) }
+
   claim if succeeds {
-    result.camps == group.camps and result.votes == group.votes and result.verdict == group.verdict
+    every finding in result.findings { finding.shows(group, waivers, run, same, size) }
   }
 
+  claim if succeeds {
+    every finding in result.findings { finding.is_no_larger(group, fetch, size) }
+  }
+
+  dispute = Dispute.new(group, waivers)
   taken = starting_with(group.smallest.position, group.positions, max_inputs)
-  var findings = List<Finding<V, I, O>>(), not_reproduced = List<Int>()
+  var ended = List<Cut<V, I, O>>(), not_reproduced = List<Int>()
   for at, position in taken {
-    invariant total(findings) + not_reproduced.size == at
-    invariant every other: Int {
-      times_found(findings, other) + not_reproduced.count_of(other) == taken[..at].count_of(other)
+    invariant every cut in ended { cuts.shows(cut.example, group, waivers, run, same, size) }
+    invariant every cut in ended {
+      is_at_most(cut.example.size, cut.example.position, group, fetch, size)
     }
 
-    if cut_at(position) is some(cut) {
-      file(edit findings, position, cut)
+    invariant ended.size + not_reproduced.size == at
+    invariant every other: Int {
+      ended.count(cut => cut.example.position == other) + not_reproduced.count_of(other)
+        == taken[..at].count_of(other)
+    }
+
+    input = if position == group.smallest.position { group.smallest.input } else { fetch(position) }
+    if dispute.cut(input, position, run, same, size, propose, max_tries) is some(cut) {
+      prove cuts.shows(cut.example, group, waivers, run, same, size)
+      ended.push(cut)
     } else {
       not_reproduced.push(position)
     }
   }
 
+  var findings = merge(ended)
   put_in_order(edit findings)
   not_reproduced.sort()
   CutGroup {
@@ -106,6 +129,50 @@ fn starting_with(first: Int, positions: [Int], count: Int) -> List<Int> {
   all
 }
 
+// Makes one finding of the cuts that ended at equal inputs.
+fn merge<V: Key + Copy + Owned, I: Equal + Copy + Owned, O: Copy + Owned>(
+  ended: [Cut<V, I, O>],
+) -> List<Finding<V, I, O>> {
+  claim total(result) == ended.size
+  claim every position: Int {
+    times_found(result, position) == ended.count(cut => cut.example.position == position)
+  }
+
+  claim every finding in result { finding.comes_from(ended) }
+
+  var findings = List<Finding<V, I, O>>()
+  for done, cut in ended {
+    invariant total(findings) == done
+    invariant every other: Int {
+      times_found(findings, other) == ended[..done].count(one => one.example.position == other)
+    }
+
+    invariant every finding in findings { finding.comes_from(ended) }
+
+    Example { position, size, input, answers } = cut.example
+    found = Finding { input, size, answers, positions: [position], is_finished: cut.is_finished }
+    prove found.comes_from(ended)
+    if findings.find_where(finding => finding.input == input) is some(at) {
+      findings[at].absorb(found)
+      prove findings[at].comes_from(ended)
+    } else {
+      findings.push(found)
+    }
+  }
+
+  findings
+}
+
+fn Finding.absorb(edit self, other: Finding<V, I, O>) {
+  @positions.extend(other.positions)
+  if other.is_finished { @is_finished = true }
+
+  // Equal inputs can differ in size, as 0 and -0 do when they're measured by their bits.
+  if other.size < @size {
+    self = Finding { ..other, positions: @positions, is_finished: @is_finished }
+  }
+}
+
 fn put_in_order<V: Key + Copy + Owned, I: Copy + Owned, O: Copy + Owned>(
   edit findings: List<Finding<V, I, O>>,
 ) {
@@ -114,40 +181,14 @@ fn put_in_order<V: Key + Copy + Owned, I: Copy + Owned, O: Copy + Owned>(
     times_found(findings, position) == times_found(old findings, position)
   }
 
+  claim every ended: List<Cut<V, I, O>> {
+    if (old findings).all(finding => finding.comes_from(ended)) {
+      every finding in findings { finding.comes_from(ended) }
+    }
+  }
+
   for edit finding in findings { finding.positions.sort() }
   findings.sort_by(finding => (-finding.positions.size, finding.positions[0]))
-}
-
-// Adds a cut to the finding whose input is equal to its own, or makes it a new one.
-fn file<V: Key + Copy + Owned, I: Equal + Copy + Owned, O: Copy + Owned>(
-  edit findings: List<Finding<V, I, O>>,
-  position: Int,
-  take cut: Cut<V, I, O>,
-) {
-  claim total(findings) == total(old findings) + 1
-  claim every other: Int {
-    times_found(findings, other) == times_found(old findings, other) + Int(other == position)
-  }
-
-  Example { size, input, answers, .. } = take cut.example
-  at = findings.find_where(finding => finding.input == input) else {
-    findings.push(Finding {
-      input,
-      size,
-      answers,
-      positions: [position],
-      is_finished: cut.is_finished,
-    })
-
-    return
-  }
-
-  edit finding = findings[at]
-  finding.positions.push(position)
-  if cut.is_finished { finding.is_finished = true }
-
-  // Equal inputs can differ in size, as 0 and -0 do when they're measured by their bits.
-  if size < finding.size { finding = Finding { ..finding, input, size, answers } }
 }
 
 // As many inputs were taken as the limit allows, starting with the example. Each of those is listed
@@ -162,6 +203,10 @@ internal spec fn CutGroup.accounts_for(self, group: Group<V, I, O>, max_inputs: 
     and every position: Int {
       @times_listed(position) <= group.positions.count_of(position)
     }
+}
+
+internal spec fn CutGroup.is_judged_like(self, group: Group<V, I, O>) -> Bool {
+  @camps == group.camps and @votes == group.votes and @verdict == group.verdict
 }
 
 spec fn CutGroup.times_listed(self, position: Int) -> Int {
@@ -179,4 +224,56 @@ spec fn times_found<V: Key + Copy + Owned, I: Copy + Owned, O: Copy + Owned>(
   position: Int,
 ) -> Int {
   findings.sum(finding => finding.positions.count_of(position))
+}
+
+// The finding is where one of its positions' cuts ended, and none of the others ended lower.
+spec fn Finding.comes_from(self, ended: [Cut<V, I, O>]) -> Bool {
+  (any cut in ended {
+    @positions.has(cut.example.position)
+      and identical(cut.example, @example_at(cut.example.position))
+  })
+    and every position in @positions {
+      any cut in ended {
+        cut.example.position == position and @size <= cut.example.size
+      }
+    }
+}
+
+spec fn Finding.example_at(self, position: Int) -> Example<V, I, O> {
+  Example { position, size: @size, input: @input, answers: @answers }
+}
+
+// The finding shows the group's dispute, when waivers see it at one of its positions.
+internal spec fn Finding.shows<V: Key + Copy + Owned, I: Copy + Owned, O: Copy + Owned, E>(
+  self,
+  group: Group<V, I, O>,
+  waivers: [Waiver<V, I, O>],
+  run: fn(V, I) -> O fails E,
+  same: pure fn(O, O) -> Bool,
+  size: pure fn(I) -> Int,
+) -> Bool {
+  any position in @positions {
+    cuts.shows(@example_at(position), group, waivers, run, same, size)
+  }
+}
+
+// The finding is no larger than any input that led to it.
+internal spec fn Finding.is_no_larger<V: Key + Copy + Owned, I: Copy + Owned, O: Copy + Owned, E>(
+  self,
+  group: Group<V, I, O>,
+  fetch: fn(Int) -> I fails E,
+  size: pure fn(I) -> Int,
+) -> Bool {
+  every position in @positions { is_at_most(@size, position, group, fetch, size) }
+}
+
+spec fn is_at_most<V: Key + Copy + Owned, I: Copy + Owned, O: Copy + Owned, E>(
+  found_size: Int,
+  position: Int,
+  group: Group<V, I, O>,
+  fetch: fn(Int) -> I fails E,
+  size: pure fn(I) -> Int,
+) -> Bool {
+  if position == group.smallest.position { return found_size <= size(group.smallest.input) }
+  fetch(position) returns input and found_size <= size(input)
 }

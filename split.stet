@@ -46,12 +46,7 @@ pub fn Split.by_answers<O>(answers: [O], same: pure fn(O, O) -> Bool) -> Split {
 
 // The split in which two versions agree if one of these camps names them both.
 pub fn Split.by_camps<V: Equal>(versions: [V], camps: [List<V>]) -> Split {
-  claim result.size() == versions.size
-  claim every a, one in versions {
-    every b, other in versions {
-      result.agree(a, b) == (a == b or any camp in camps { camp.has(one) and camp.has(other) })
-    }
-  }
+  claim result.is_named_by(versions, camps)
 
   Split.new(versions.size, (a, b) => {
     camps.any(camp => camp.has(versions[a]) and camp.has(versions[b]))
@@ -122,6 +117,14 @@ fn Split.camp_around(self, a: Int, b: Int) -> Camp {
 
 fn share_camp(camps: [Camp], a: Int, b: Int) -> Bool {
   camps.any(camp => camp.has(a) and camp.has(b))
+}
+
+pub spec fn Split.is_named_by<V: Exact + Equal>(self, versions: [V], camps: [List<V>]) -> Bool {
+  @size() == versions.size and every a, one in versions {
+    every b, other in versions {
+      @agree(a, b) == (a == b or any camp in camps { camp.has(one) and camp.has(other) })
+    }
+  }
 }
 
 pub spec fn Split.is_transitive(self) -> Bool {

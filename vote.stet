@@ -6,7 +6,6 @@
 pub module
 
 import ./ballot
-import ./cuts { Dispute }
 import ./findings
 import ./panel as panels
 import ./piles { Piles }
@@ -270,10 +269,24 @@ pub fn cut<V: Key + Copy + Owned, I: Equal + Copy + Owned, O: Copy + Owned, P: I
   tries_per_input: Int,
   waivers: [Waiver<V, I, O>] = [],
 ) -> Findings<V, I, O> fails E | P.Failure | CutError {
-  claim if inputs_per_group < 1 or tries_per_input < 0 { fails CutError }
+  claim (fails CutError)
+    == (inputs_per_group < 1
+      or tries_per_input < 0
+      or waivers.map(waiver => waiver.reason) != report.waivers.map(waiver => waiver.reason))
+
   claim if succeeds {
     result.groups.size == report.disputes.size and every at, group in report.disputes {
       result.groups[at].accounts_for(group, inputs_per_group)
+        and result.groups[at].is_judged_like(group)
+    }
+  }
+
+  // A finding shows its group's dispute, and is never larger than an input that led to it.
+  claim if succeeds {
+    every at, group in report.disputes {
+      every finding in result.groups[at].findings {
+        finding.shows(group, waivers, run, same, size) and finding.is_no_larger(group, fetch, size)
+      }
     }
   }
 
@@ -286,16 +299,9 @@ pub fn cut<V: Key + Copy + Owned, I: Equal + Copy + Owned, O: Copy + Owned, P: I
   }
 
   groups = report.disputes.map(group => {
-    dispute = Dispute.new(group, waivers)
-    findings.gather(group, inputs_per_group, position => {
-      input = if position == group.smallest.position {
-        group.smallest.input
-      } else {
-        fetch(position)
-      }
-
-      dispute.cut(input, position, run, same, size, propose, tries_per_input)
-    })
+    findings.cut_group(
+      group, waivers, run, same, size, propose, fetch, inputs_per_group, tries_per_input,
+    )
   })
 
   Findings { groups }
