@@ -1,5 +1,5 @@
 # vote
-A Stet package for when you have several versions of a routine and no answer key. It runs them all on the same inputs, splits each input's answers into camps, names the likely outlier, and groups the inputs that split the same way. Waivers keep the differences that you've accepted apart from new ones.
+A Stet package for when you have several versions of a routine and no answer key. It runs them all on the same inputs, splits each input's answers into camps, names the likely outlier, and groups the inputs that split the same way. Waivers keep the differences that you've accepted apart from new ones, and long inputs can be cut down to what causes their dispute.
 
 Add it to a program with `stet add PATH_TO_THIS_FOLDER team/vote`.
 
@@ -107,6 +107,65 @@ A vote isn't an answer key. Versions that share a bug will agree, or outvote the
 - **Near misses let a wild answer off.** With a tolerance of 1, the answers 10, 11, 12 and 5000 give `:overlap`, which blames nobody, although 5000 matches no other.
 - **Answers that differ may print alike.** Both float zeros print as 0, and a no-break or zero-width space prints as it is. Use `text_by` to tell them apart.
 
+## Cutting disputed inputs down
+A group's example is one of your own inputs, so it may be long, and it may show only one of the group's bugs. After `compare` or a poll's `report()`, `cut` looks for simpler inputs with the same dispute. This is from demo/escapers.stet:
+
+```stet
+fn escape(version: Version, line: Text) -> Text {
+  match version {
+    :legacy | :rewrite => line.replace("&", "&amp;").replace("]]>", "]]&gt;")
+    :port => line.replace("&", "&amp")
+  }
+}
+
+fn main() {
+  lines: List<Text> = ["a[b[0]]> 1", "plain", "rock & roll", "R&D", "this & that"]
+  report = vote.compare(Panel.new(Version.all), lines, escape, (a, b) => a == b, line => line.size)
+  findings = vote.cut(
+    report,
+    run: escape,
+    same: (a, b) => a == b,
+    size: line => line.size,
+    propose: vote.text_removals,
+    fetch: position => lines[position],
+    inputs_per_group: 3,
+    tries_per_input: 1000,
+  )
+
+  Console.print("{findings}")
+}
+```
+```text
+1 disputed group: 2 findings
+
+Disputed on 4 inputs: the likely outlier is port
+  finding: "&" (positions 2, 3)
+    2 votes: legacy = "&amp;", rewrite = "&amp;"
+    1 vote: port = "&amp"
+  finding: "]]>" (position 0)
+    2 votes: legacy = "]]&gt;", rewrite = "]]&gt;"
+    1 vote: port = "]]>"
+  not taken: 1 input
+```
+**A finding is a clue.** One bug may give several findings, and a cut can slip to another bug with the same split.
+
+| Argument | What it is |
+|-|-|
+| `run`, `same`, `size` | The same as in the comparison. |
+| `propose` | Gives an iterator over simpler inputs, in the order to try them. `vote.text_removals` and `vote.list_removals` remove one stretch at a time, longer ones first, down to each single character or item. They never split a character, and build each proposal only when it's needed. For a few of your own, write `n => vote.in_order([n / 2, n - 1])`. |
+| `fetch` | Gives the input that was at a position. |
+| `inputs_per_group` | How many inputs to take from each disputed group: its example, and then the others by position. Fewer than one is refused. Waived groups aren't cut. |
+| `tries_per_input` | How many proposals may be run for each of them. Fewer than zero is refused. |
+| `waivers` | The comparison's, if it had any. They're refused unless they have the report's reasons, in the same order. |
+
+An input *shows the dispute* if its answers split exactly as the group's do, and no waiver matches it. A waiver sees a proposal's own size and answers, and the position of the input that it came from.
+
+Each input that's taken is first run again, which isn't a try. If it no longer shows the dispute, it's *not reproduced*. Otherwise each proposal that's strictly smaller is a try, and the cut starts again from the first that shows the dispute. It's *finished* when no proposal is left, and *stopped at the limit* if it needs another try and has none.
+
+The result has `groups`, each with its `camps`, `votes`, `verdict`, `findings`, the positions that were `not_reproduced` and the number `not_taken`. Cuts that end at equal inputs make one finding, so inputs need `==` for this step, and for no other. A finding has the `input`, its `size`, the `answers`, the `positions` that led to it, and `is_finished` if any of those cuts finished. Those with the most positions come first, and then those with the lowest. The result prints as above, or by `text_by`, and marks a finding that stopped at the limit.
+
+Cutting changes nothing in the report, and isn't a use of any waiver. If `run`, `fetch` or your iterator fails, so does `cut`, and you still have the report.
+
 ## What's proved and what's tested
 These are proved for any number of versions, relatives, camps, waivers and inputs, for calls that return:
 - **Families.** All the versions in a `related` list end up in one family, and no versions share one unless the lists link them. A camp of relatives has at most one vote, and no family votes for two separate camps.
@@ -116,11 +175,13 @@ These are proved for any number of versions, relatives, camps, waivers and input
 - **Verdicts.** The votes and the verdict of each group in a poll's report follow the rules above. Nobody is blamed unless a camp without them has more votes than each of the others, so a tie blames nobody. The verdict is `:overlap` exactly when agreement on that input isn't transitive.
 - **Waivers.** A poll keeps and reports every waiver that it's given. A difference is waived exactly when some waiver's camps give the same split and it covers the example, and each such waiver's count goes up by one. The waivers reported as unused are those whose count is 0.
 - **Refusals.** A panel is refused exactly when it has fewer than two versions, has one twice or lists an unknown relative. A comparison fails exactly when `run` does, or a waiver leaves a version out, names an unknown one or describes agreement.
+- **Findings.** A finding has its input's real size and answers. They split exactly as its group's camps say, and at one of its positions at least, none of the waivers given to `cut` matches it. It's no larger than any input that led to it. `cut` takes as many of a group's inputs as it may, including the example, lists each of those once, in a finding or as not reproduced, and counts the rest as not taken. It keeps each group's camps, votes and verdict, and can only read the report. It refuses exactly the limits and waivers that this page says.
 
 Here is where the proofs stop:
 - Generic code is proved for the types and functions that this project gives it. Those in proved.stet stand for any answers, failures, sizes and matches, with Ints for versions and answers.
-- The claims that mention `run`'s answers don't cover one that has effects, such as reading a file.
+- The claims that mention `run`'s answers don't cover a `run` or a `fetch` that has effects, such as reading a file.
 - The rules for groups, verdicts and waivers are proved for each call of a poll. `compare` is a loop around one, and less is proved of its own report: the total and the agreed count, which inputs are listed, each example's input and size, and the waivers' reasons. Nor can it waive more inputs than its waivers were used on, or blame anyone on a tie. The rest is only tested to be the poll's, including which differences are waived, the camps and the votes.
+- How far an input is cut is only tested. That covers the order of proposals, the limit on tries, which inputs are reproduced, which others are taken, which cuts make one finding, whether it's finished, and the ready-made proposals.
 - Indexes and counts are checked at run time where they aren't proved.
 
-These are only tested too: the order of groups, camps and outliers, that each version runs once on each input, which mistake a refusal names, the printed text, and this page's `is_due_to` and `unless_it_panics`. The tests compare whole reports and each input's status with a plain model, on panels of up to 33 versions, and with a `same` that isn't transitive, symmetric or reflexive. Others try about 70 versions, 300 waivers and a million inputs.
+These are only tested too: the order of groups, camps, outliers and findings, that each version runs once on each input, which mistake a refusal names, the printed text, and this page's `is_due_to` and `unless_it_panics`. The tests compare whole reports and each input's status with a plain model, on panels of up to 33 versions, and with a `same` that isn't transitive, symmetric or reflexive. They do the same for findings and the runs that led to them, on up to 9 versions. Others try about 70 versions, 300 waivers and a million inputs, and cut 100,000 characters or items.
