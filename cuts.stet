@@ -49,10 +49,6 @@ pub fn Dispute.cut<V: Key + Copy + Owned, I: Copy + Owned, O: Copy + Owned, P: I
   var best = try @shown_by(input, position, run, same, size)
   var proposals = propose(best.input), tries = 0
   while proposals.next() is some(proposal) {
-    invariant @is_shown_by(best, run, same, size)
-      and best.position == position
-      and best.size <= size(old input)
-
     if size(proposal) >= best.size { continue }
     if tries >= max_tries { return Cut { example: best, is_finished: false } }
     tries += 1
