@@ -164,7 +164,7 @@ Each input that's taken is first run again, which isn't a try. If it no longer s
 
 The result has `groups`, each with its `camps`, `votes`, `verdict`, `findings`, the positions that were `not_reproduced` and the number `not_taken`. Cuts that end at equal inputs make one finding, so inputs need `==` for this step, and for no other. A finding has the `input`, its `size`, the `answers`, the `positions` that led to it, and `is_finished` if any of those cuts finished. Those with the most positions come first, and then those with the lowest. The result prints as above, or by `text_by`, and marks a finding that stopped at the limit.
 
-Cutting changes nothing in the report, and isn't a use of any waiver. If `run`, `fetch` or your iterator fails, so does `cut`, and you still have the report.
+Cutting changes nothing in the report, and isn't a use of any waiver. If `run`, `fetch` or your iterator fails, so does `cut`, and you still have the report. Each cut is compared with its group's findings so far, which is only slow once those number tens of thousands.
 
 ## What's proved and what's tested
 These are proved for any number of versions, relatives, camps, waivers and inputs, for calls that return:
