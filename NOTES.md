@@ -2,20 +2,21 @@
 
 ## Open questions
 The spec leaves these open. Each says what the package does today.
-- **What is a character, for the ready-made proposals?** A Unicode code point. So an "é" that's written as "e" and a combining accent can lose either half, which helps when the accent is the cause. The alternative is to keep together what a reader sees as one character.
-- **Is a group's example fetched again before it's cut?** No, the report's own copy is run. Only the group's other inputs are fetched.
+- **Should a version that a waiver leaves out have to take one of its sides?** No. The ticket's rule only looks at the versions that are named, so (a, a, b, c) is waived like (a, a, b, b), in a group of its own. A waiver's test can insist on a side, as README's does.
 
 ## Rules that always hold
 1. Versions that we declared to share ancestry cast one vote between them.
 2. A tie blames nobody.
 3. Every input is counted exactly once, as agreed, waived or disputed, and a poll's `add` says which.
 4. An input is agreed exactly when every two of its answers are equivalent, both ways round.
-5. A waiver never hides a difference other than the one that we accepted, which is its exact split on the examples that its own test covers.
+5. A waiver never hides a difference other than the one that we accepted, which is its exact split among the versions that it names, on the examples that its own test covers.
 6. A waiver that matched nothing is reported as unused, and one that matched something isn't.
 7. Inputs that split the same way are in one group, and its example is the smallest of them.
 8. A finding shows its group's dispute, and is never larger than an input that led to it.
 9. When a group is cut, each of its inputs is in exactly one finding, not reproduced, or not taken.
 10. Cutting changes no count, group or verdict in the report, and uses no waiver.
+11. A waiver that names every version matches its own split of the whole panel, and no other.
+12. A waiver matches by the same rule in cutting as in a comparison.
 
 ## Other rules
 - Groups are listed in the order that they were first seen, and positions count from 0.
@@ -24,6 +25,7 @@ The spec leaves these open. Each says what the package does today.
 - A panel is refused if it has fewer than two versions, has one twice, or lists a relative that isn't on it.
 - An input that several waivers match is waived once, and counts as a use of each of them.
 - A waiver's camps may overlap, to accept a chain of near misses.
+- A waiver that a comparison would refuse can't have been the comparison's, so `cut` refuses it as `:different_waivers`. It learns the versions from the disputed groups, so with none to cut, it can't notice an unknown one.
 - An input that's given twice is counted twice.
 - A report's heading writes all four counts alike, as in "2,000 inputs: 1,760 agreed".
 - Cutting runs the versions in the panel's order, and lists the positions that weren't reproduced in rising order.
