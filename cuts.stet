@@ -1,5 +1,6 @@
 // Cuts one disputed input down, for as long as a simpler one shows the same dispute.
 
+import ./pattern { Pattern }
 import ./piles { Example }
 import ./report { Group }
 import ./split { Split }
@@ -25,7 +26,7 @@ pub fn Dispute.new(group: Group<V, I, O>, waivers: [Waiver<V, I, O>]) -> Dispute
   // An example has an answer from each version, in the panel's order.
   versions = group.smallest.answers.keys()
   split = Split.by_camps(versions, group.camps)
-  relevant = waivers.filter(waiver => Split.by_camps(versions, waiver.camps) == split)
+  relevant = waivers.filter(waiver => Pattern.new(versions, waiver.camps).fits(split))
   Dispute { versions, split, waivers: relevant }
 }
 
@@ -94,7 +95,7 @@ pub spec fn shows<V: Key + Copy + Owned, I: Copy + Owned, O: Copy + Owned, E>(
   is_real(example, versions, run, size)
     and splits_into(example, versions, group.camps, same)
     and every waiver in waivers {
-      not (splits_into(example, versions, waiver.camps, same) and waiver.covers(example))
+      not (follows(example, versions, waiver.camps, same) and waiver.covers(example))
     }
 }
 
@@ -126,6 +127,22 @@ spec fn splits_into<V: Key + Copy + Owned, I: Copy + Owned, O: Copy + Owned>(
   }
 }
 
+// The same, but only among the versions that the camps name.
+spec fn follows<V: Key + Copy + Owned, I: Copy + Owned, O: Copy + Owned>(
+  example: Example<V, I, O>,
+  versions: [V],
+  camps: [List<V>],
+  same: pure fn(O, O) -> Bool,
+) -> Bool {
+  every a, one in versions {
+    every b, other in versions {
+      if a != b and pattern.names(camps, one) and pattern.names(camps, other) {
+        agree(example, one, other, same) == any camp in camps { camp.has(one) and camp.has(other) }
+      }
+    }
+  }
+}
+
 spec fn agree<V: Key + Copy + Owned, I: Copy + Owned, O: Copy + Owned>(
   example: Example<V, I, O>,
   one: V,
@@ -143,7 +160,7 @@ pub spec fn Dispute.stands_for(self, group: Group<V, I, O>, waivers: [Waiver<V, 
   @versions == group.smallest.answers.keys()
     and @split.is_named_by(@versions, group.camps)
     and every waiver in waivers {
-      if @split.is_named_by(@versions, waiver.camps) {
+      if pattern.follows(@split, @versions, waiver.camps) {
         any kept in @waivers { identical(kept, waiver) }
       }
     }

@@ -52,7 +52,7 @@ pub fn compare<V: Key + Shown + Copy + Owned, I: Copy + Owned, O: Copy + Owned, 
 ) -> Report<V, I, O> fails E | WaiverError {
   claim if succeeds { result.total == inputs.size and result.adds_up() }
   claim succeeds
-    == ((every waiver in waivers { waiving.is_a_difference(panel, waiver.camps) })
+    == ((every waiver in waivers { waiving.is_a_difference(panel.versions, waiver.camps) })
       and every input in inputs {
         every version in panel.versions { run(version, input) succeeds }
       })
@@ -128,7 +128,8 @@ pub fn Poll.new<V: Key + Shown + Copy + Owned, I: Copy + Owned, O: Copy + Owned>
   take panel: Panel<V>,
   waivers: [Waiver<V, I, O>] = [],
 ) -> Poll<V, I, O> fails WaiverError {
-  claim succeeds == every waiver in waivers { waiving.is_a_difference(old panel, waiver.camps) }
+  claim succeeds
+    == every waiver in waivers { waiving.is_a_difference((old panel).versions, waiver.camps) }
   claim if succeeds {
     identical(result.panel, old panel)
       and result.total == 0

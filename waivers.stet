@@ -1,12 +1,13 @@
 // The differences that a team has accepted, and how often each one has turned up.
 
 import ./panel { Panel }
+import ./pattern { Pattern }
 import ./piles { Example }
 import ./split { Split }
 
-// Accepts an input if the versions split into exactly these camps, and `covers` returns true for
-// it. The camps have to name every version, in any order, so that a waiver for one version's quirk
-// can't hide a bug in another.
+// Accepts an input if the versions that the camps name, in any order, split among themselves into
+// exactly those camps, and `covers` returns true for it. A version that's left out may give any
+// answer, and only `covers` can object to it.
 pub data Waiver<V: Key + Copy + Owned, I: Copy + Owned, O: Copy + Owned> {
   reason: Text,
   camps: List<List<V>>,
@@ -15,14 +16,13 @@ pub data Waiver<V: Key + Copy + Owned, I: Copy + Owned, O: Copy + Owned> {
 
 // A waiver whose camps aren't a disagreement on this panel.
 pub data WaiverError { reason: Text, problem: WaiverProblem }
-pub type WaiverProblem = unknown_version(Text) | missing_version(Text) | no_difference
+pub type WaiverProblem = unknown_version(Text) | no_difference
 
 WaiverError is Shown {
   fn text(self) -> Text {
     problem = match @problem {
       :unknown_version(version) => "names {version}, which isn't on the panel"
-      :missing_version(version) => "doesn't say which camp {version} is in"
-      :no_difference => "has every version agreeing"
+      :no_difference => "doesn't keep any two versions apart"
     }
 
     "the waiver \"{@reason}\" {problem}"
@@ -32,7 +32,7 @@ WaiverError is Shown {
 // A waiver that has been checked against a panel.
 pub type Tracked<V: Key + Copy + Owned, I: Copy + Owned, O: Copy + Owned> {
   pub readonly waiver: Waiver<V, I, O>,
-  pub readonly split: Split,
+  pub readonly pattern: Pattern,
   pub readonly match_count: Int,
 }
   claim @match_count >= 0
@@ -41,40 +41,33 @@ pub fn Tracked.new<V: Key + Shown + Copy + Owned, I: Copy + Owned, O: Copy + Own
   panel: Panel<V>,
   take waiver: Waiver<V, I, O>,
 ) -> Tracked<V, I, O> fails WaiverError {
-  claim succeeds == is_a_difference(panel, old waiver.camps)
+  claim succeeds == is_a_difference(panel.versions, old waiver.camps)
   claim if succeeds {
     result.match_count == 0 and result.stands_for(old waiver, panel)
   }
 
-  split = split_of(panel, waiver.camps) catch problem {
+  check_camps(panel.versions, waiver.camps) catch problem {
     fail WaiverError { reason: waiver.reason, problem }
   }
 
-  Tracked { waiver, split, match_count: 0 }
+  Tracked { pattern: Pattern.new(panel.versions, waiver.camps), waiver, match_count: 0 }
 }
 
-fn split_of<V: Key + Shown + Copy + Owned>(panel: Panel<V>, camps: [List<V>]) -> Split
-    fails WaiverProblem {
-  claim succeeds == is_a_difference(panel, camps)
-  claim if succeeds { panel.splits_into(result, camps) }
+fn check_camps<V: Key + Shown + Copy + Owned>(versions: [V], camps: [List<V>]) fails WaiverProblem {
+  claim succeeds == is_a_difference(versions, camps)
 
   for at, camp in camps {
     invariant every done in camps[..at] {
-      every version in done { panel.versions.has(version) }
+      every version in done { versions.has(version) }
     }
 
     for version in camp {
-      if not panel.versions.has(version) { fail :unknown_version("{version}") }
+      if not versions.has(version) { fail :unknown_version("{version}") }
     }
   }
 
-  for version in panel.versions {
-    if not camps.any(camp => camp.has(version)) { fail :missing_version("{version}") }
-  }
-
-  split = Split.by_camps(panel.versions, camps)
-  if split.is_unanimous() { fail :no_difference }
-  split
+  named = versions.filter(version => camps.any(camp => camp.has(version)))
+  if Split.by_camps(named, camps).is_unanimous() { fail :no_difference }
 }
 
 // Says whether any waiver accepts a difference. Each one that does is credited, since a waiver that
@@ -89,7 +82,7 @@ pub fn apply<V: Key + Copy + Owned, I: Copy + Owned, O: Copy + Owned>(
 
   var is_waived = false
   for edit tracked in waivers {
-    if tracked.split == split and tracked.waiver.covers(example) {
+    if tracked.pattern.fits(split) and tracked.waiver.covers(example) {
       tracked.match_count += 1
       is_waived = true
     }
@@ -98,27 +91,26 @@ pub fn apply<V: Key + Copy + Owned, I: Copy + Owned, O: Copy + Owned>(
   is_waived
 }
 
-// The camps name all of the panel's versions and no others, and keep some two of them apart.
-pub spec fn is_a_difference<V: Key + Copy + Owned>(panel: Panel<V>, camps: [List<V>]) -> Bool {
+// The camps name only these versions, and keep some two of those that they name apart.
+pub spec fn is_a_difference<V: Key + Copy + Owned>(versions: [V], camps: [List<V>]) -> Bool {
   (every camp in camps {
-    every version in camp { panel.versions.has(version) }
+    every version in camp { versions.has(version) }
   })
-    and (every version in panel.versions {
-      any camp in camps { camp.has(version) }
-    })
-    and any a in panel.versions {
-      any b in panel.versions {
-        every camp in camps { not (camp.has(a) and camp.has(b)) }
+    and any a in versions {
+      any b in versions {
+        pattern.names(camps, a)
+          and pattern.names(camps, b)
+          and every camp in camps { not (camp.has(a) and camp.has(b)) }
       }
     }
 }
 
 pub spec fn Tracked.stands_for(self, waiver: Waiver<V, I, O>, panel: Panel<V>) -> Bool {
-  identical(@waiver, waiver) and panel.splits_into(@split, waiver.camps)
+  identical(@waiver, waiver) and @pattern.stands_for(panel.versions, waiver.camps)
 }
 
 pub spec fn Tracked.accepts(self, split: Split, example: Example<V, I, O>) -> Bool {
-  @split == split and @waiver.covers(example)
+  @pattern.fits(split) and @waiver.covers(example)
 }
 
 // The count of each waiver that accepts the difference has gone up by one, and that's all.

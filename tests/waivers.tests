@@ -72,6 +72,6 @@ fn refusal(camps: List<List<Version>>) -> Text {
 test refusal {
   [[:legacy], [:port]]           => "accepted"
   [[:legacy, :port], [:rewrite]] => `the waiver "quirk !" names rewrite, which isn't on the panel`
-  [[:legacy]]                    => `the waiver "quirk !" doesn't say which camp port is in`
-  [[:legacy, :port]]             => `the waiver "quirk !" has every version agreeing`
+  [[:legacy]]                    => `the waiver "quirk !" doesn't keep any two versions apart`
+  [[:legacy, :port]]             => `the waiver "quirk !" doesn't keep any two versions apart`
 }

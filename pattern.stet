@@ -1,0 +1,43 @@
+// The splits that a waiver's camps describe. Comparing and cutting both match waivers by this.
+
+import ./split { Split }
+
+// `named` has the positions of the versions that the camps name, and only their pairs in `split`
+// count.
+pub type Pattern { named: List<Int>, split: Split }
+  claim every at in @named { 0 <= at < @split.size() }
+
+pub fn Pattern.new<V: Equal>(versions: [V], camps: [List<V>]) -> Pattern {
+  claim result.stands_for(versions, camps)
+
+  positions = List.filled_by(versions.size, at => Int(at))
+  Pattern {
+    named: positions.filter(at => camps.any(camp => camp.has(versions[at]))),
+    split: Split.by_camps(versions, camps),
+  }
+}
+
+// The versions that are named split among themselves exactly as the camps say.
+pub fn Pattern.fits(self, split: Split) -> Bool {
+  split.size() == @split.size()
+    and @named.all(a => @named.all(b => split.agree(a, b) == @split.agree(a, b)))
+}
+
+pub spec fn Pattern.stands_for<V: Exact + Equal>(self, versions: [V], camps: [List<V>]) -> Bool {
+  every split: Split { @fits(split) == follows(split, versions, camps) }
+}
+
+// Two versions that the camps name agree exactly when they share one.
+pub spec fn follows<V: Exact + Equal>(split: Split, versions: [V], camps: [List<V>]) -> Bool {
+  split.size() == versions.size and every a, one in versions {
+    every b, other in versions {
+      if a != b and names(camps, one) and names(camps, other) {
+        split.agree(a, b) == any camp in camps { camp.has(one) and camp.has(other) }
+      }
+    }
+  }
+}
+
+pub spec fn names<V: Exact + Equal>(camps: [List<V>], version: V) -> Bool {
+  any camp in camps { camp.has(version) }
+}
