@@ -6,7 +6,7 @@ import vote { CutGroup, Example, Finding, Group, Panel, Poll, Status, Verdict, W
 // A version is an index into a row's answers, which needn't be its position on the panel.
 type Version = Int
 data Row { answers: List<Int>, size: Int }
-data Accepted { like: Row, up_to: Int }
+data Accepted { like: Row, up_to: Int, left_out: List<Version> = [] }
 
 // The second isn't transitive, the third may hold only one way round, and by the last, 0 doesn't
 // even match itself, as with a NaN.
@@ -74,11 +74,15 @@ fn Model.verdict_of(self, row: Row) -> Verdict<Version> {
   :outliers(@versions.filter(version => not ranked[0].has(version)))
 }
 
+// The panel as a waiver sees it, without the versions that it leaves out.
+fn Model.seen_by(self, accepted: Accepted) -> Model {
+  Model { versions: @versions.filter(x => not accepted.left_out.has(x)), related: [], same: @same }
+}
+
 fn Model.accepts(self, accepted: Accepted, row: Row) -> Bool {
+  named = @seen_by(accepted).versions
   row.size <= accepted.up_to
-    and @versions.all(
-      x => @versions.all(y => @sides_with(row, x, y) == @sides_with(accepted.like, x, y))
-    )
+    and named.all(x => named.all(y => @sides_with(row, x, y) == @sides_with(accepted.like, x, y)))
 }
 
 fn Model.status_of(self, row: Row) -> Status {
@@ -88,7 +92,7 @@ fn Model.status_of(self, row: Row) -> Status {
 
 // A waiver for agreement is refused, which waivers.tests covers.
 fn Model.accepting(self, accepted: [Accepted]) -> Model {
-  Model { ..self, accepted: accepted.filter(one => not @is_agreed(one.like)) }
+  Model { ..self, accepted: accepted.filter(one => not @seen_by(one).is_agreed(one.like)) }
 }
 
 fn answer(version: Version, row: Row) -> Int { row.answers[version] }
@@ -98,7 +102,7 @@ fn is_up_to(example: Example<Version, Row, Int>, limit: Int) -> Bool { example.i
 fn Model.waivers(self) -> List<Waiver<Version, Row, Int>> {
   @accepted.map(one => Waiver<Version, Row, Int> {
     reason: "{one}",
-    camps: @camps_of(one.like),
+    camps: @seen_by(one).camps_of(one.like),
     covers: is_up_to(_, one.up_to),
   })
 }
@@ -172,6 +176,7 @@ test "a report matches the model's" (
   related: Related,
   others: List<(SmallRow, u8)>,
   limit: u8,
+  left_out: Set<OneOfFive>,
 ) {
   rows = small_rows.map(small => small.row())
 
@@ -179,17 +184,22 @@ test "a report matches the model's" (
   accepted = rows.first_items(2).map(like => Accepted { like, up_to: limit })
     + others.map(((like, up_to)) => Accepted { like: like.row(), up_to })
 
+  partial =
+    accepted.first_items(2).map(one => Accepted { ..one, left_out: left_out.map(x => Int(x)) })
   for same in Equivalence.all {
-    check(five_versions(related, same).accepting(accepted), rows)
+    check(five_versions(related, same).accepting(accepted + partial), rows)
   }
 }
 
-test "every way to answer matches the model, for each shape of ancestry" {
-  rows = List.filled_by(243, n => Row {
+fn every_way_to_answer() -> List<Row> {
+  List.filled_by(243, n => Row {
     answers: [1, 3, 9, 27, 81].map(place => n / place % 3),
     size: n * 37 % 11,
   })
+}
 
+test "every way to answer matches the model, for each shape of ancestry" {
+  rows = every_way_to_answer()
   shapes: List<Related> = [
     [],
     [(:a, :d)],
@@ -205,6 +215,14 @@ test "every way to answer matches the model, for each shape of ancestry" {
   check(model.accepting(accepted), rows)
 }
 
+test "every way to answer matches the model, whichever versions a waiver leaves out" {
+  rows = every_way_to_answer()
+  bits = each(1..32)
+  left_out = [0, 1, 2, 3, 4].filter(version => (bits >> version) & 1 == 1)
+  accepted = [4, 59, 140].map(at => Accepted { like: rows[at], up_to: 7, left_out })
+  check(five_versions([], each(Equivalence.all)).accepting(accepted), rows)
+}
+
 // Every version gives the same answer, and then none, one, two or many of them stray from it.
 fn random_answers(edit rng: random.Rng, count: Size) -> List<Int> {
   kinds = 2 + rng.below(count)
@@ -214,6 +232,13 @@ fn random_answers(edit rng: random.Rng, count: Size) -> List<Int> {
   }
 
   answers
+}
+
+// Leaves out anything from a few of the versions to most of them.
+fn random_partial(edit rng: random.Rng, like: Row, up_to: Int) -> Accepted {
+  count = like.answers.size
+  left_out = List.filled_by(1 + rng.below(count), _ => Int(rng.below(count)))
+  Accepted { like, up_to, left_out }
 }
 
 test "large panels, long families and many waivers match the model" {
@@ -236,6 +261,9 @@ test "large panels, long families and many waivers match the model" {
   })
 
   check(Model { versions, related, same }.accepting(accepted), rows)
+
+  partial = accepted.map(one => random_partial(edit rng, one.like, one.up_to))
+  check(Model { versions, related, same }.accepting(partial), rows)
 }
 
 // A row's proposals are about half of the pool, whatever their sizes, and depend on the row.
@@ -308,10 +336,15 @@ test "findings, and the runs that led to them, match the model's" {
   kinds = List.filled_by(4, _ => random_answers(edit rng, versions))
   pool = List.filled_by(30, _ => Row { answers: kinds[rng.below(4)], size: rng.below(12) - 3 })
   rows = List.filled_by(30, _ => pool[rng.below(30)])
-  accepted = List.filled_by(rng.below(4), _ => Accepted {
+  var accepted = List.filled_by(rng.below(4), _ => Accepted {
     like: pool[rng.below(30)],
     up_to: rng.below(6) - 3,
   })
+
+  leaves_versions_out = each(false, true)
+  if leaves_versions_out {
+    accepted = accepted.map(one => random_partial(edit rng, one.like, one.up_to))
+  }
 
   var order = List.filled_by(versions, version => version)
   rng.shuffle(edit order)
