@@ -19,6 +19,9 @@ pub fn Pattern.new<V: Equal>(versions: [V], camps: [List<V>]) -> Pattern {
 
 // The versions that are named split among themselves exactly as the camps say.
 pub fn Pattern.fits(self, split: Split) -> Bool {
+  // If none is left out, it's a few times faster to compare whole rows.
+  if @named.size == @split.size() { return split == @split }
+
   split.size() == @split.size()
     and @named.all(a => @named.all(b => split.agree(a, b) == @split.agree(a, b)))
 }

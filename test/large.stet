@@ -5,6 +5,7 @@ import vote { Example, Panel, Waiver }
 data Wrong { what: Text }
 
 fn is_even(example: Example<Int, Int, Int>) -> Bool { example.input % 2 == 0 }
+fn is_any(_example: Example<Int, Int, Int>) -> Bool { true }
 
 // Version 2 is off on every fifth of a million inputs, and the even ones are waived.
 fn many_inputs() {
@@ -36,6 +37,21 @@ fn many_groups() {
   if report.agreed != 1 or report.disputes.size != (1 << 15) - 1 {
     fail Wrong { what: "{report.agreed} agreed, in {report.disputes.size} groups" }
   }
+}
+
+// Half of those inputs set version 1 apart from version 0, and one waiver takes all their groups.
+fn many_waived_groups() {
+  report = vote.compare(
+    Panel.new(List.filled_by(16, version => Int(version))),
+    List.filled_by(1 << 15, n => n),
+    run: (version, n) => (n >> version) & 1,
+    same: (a, b) => a == b,
+    size: n => n,
+    waivers: [Waiver { reason: "0 and 1 differ", camps: [[0], [1]], covers: is_any }],
+  )
+
+  counts = [report.waived, report.accepted.size, report.waivers[0].match_count]
+  if counts != [1 << 14; 3] { fail Wrong { what: "{counts}" } }
 }
 
 // Cuts an input that version 1 alone gets wrong, which has to finish within 10 seconds.
@@ -119,6 +135,7 @@ fn many_cuts() {
 fn main() {
   many_inputs()
   many_groups()
+  many_waived_groups()
   long_inputs()
   many_cuts()
 }
