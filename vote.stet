@@ -52,7 +52,7 @@ pub fn compare<V: Key + Shown + Copy + Owned, I: Copy + Owned, O: Copy + Owned, 
 ) -> Report<V, I, O> fails E | WaiverError {
   claim if succeeds { result.total == inputs.size and result.adds_up() }
   claim succeeds
-    == ((every waiver in waivers { waiving.is_a_difference(panel.versions, waiver.camps) })
+    == ((every waiver in waivers { waiving.is_a_difference(panel, waiver.camps) })
       and every input in inputs {
         every version in panel.versions { run(version, input) succeeds }
       })
@@ -128,8 +128,7 @@ pub fn Poll.new<V: Key + Shown + Copy + Owned, I: Copy + Owned, O: Copy + Owned>
   take panel: Panel<V>,
   waivers: [Waiver<V, I, O>] = [],
 ) -> Poll<V, I, O> fails WaiverError {
-  claim succeeds
-    == every waiver in waivers { waiving.is_a_difference((old panel).versions, waiver.camps) }
+  claim succeeds == every waiver in waivers { waiving.is_a_difference(old panel, waiver.camps) }
   claim if succeeds {
     identical(result.panel, old panel)
       and result.total == 0
@@ -273,7 +272,8 @@ pub fn cut<V: Key + Copy + Owned, I: Equal + Copy + Owned, O: Copy + Owned, P: I
   claim (fails CutError)
     == (inputs_per_group < 1
       or tries_per_input < 0
-      or waivers.map(waiver => waiver.reason) != report.waivers.map(waiver => waiver.reason))
+      or waivers.map(waiver => waiver.reason) != report.waivers.map(waiver => waiver.reason)
+      or any waiver in waivers { is_refused_for(report, waiver.camps) })
 
   claim if succeeds {
     result.groups.size == report.disputes.size and every at, group in report.disputes {
@@ -299,6 +299,19 @@ pub fn cut<V: Key + Copy + Owned, I: Equal + Copy + Owned, O: Copy + Owned, P: I
     fail CutError.different_waivers
   }
 
+  // The comparison can't have had a waiver that it would refuse. A report only has the panel's
+  // versions in its examples.
+  if not waivers.all(waiver => waiving.keeps_any_apart(waiver.camps)) {
+    fail CutError.different_waivers
+  }
+
+  if report.disputes.first() is some(group) {
+    versions = group.smallest.answers.keys()
+    if waivers.any(waiver => waiving.find_unknown(versions, waiver.camps) is not none) {
+      fail CutError.different_waivers
+    }
+  }
+
   groups = report.disputes.map(group => {
     findings.cut_group(
       group, waivers, run, same, size, propose, fetch, inputs_per_group, tries_per_input,
@@ -318,6 +331,16 @@ pub fn list_removals<T: Copy + Owned>(items: List<T>) -> ListRemovals<T> { ListR
 
 // Proposes these inputs, for when there are few enough to build at once.
 pub fn in_order<I: Copy + Owned>(take inputs: List<I>) -> InOrder<I> { InOrder.new(inputs) }
+
+// The camps keep no two versions apart, or there's something to cut and they name an unknown one.
+spec fn is_refused_for<V: Key + Copy + Owned, I: Copy + Owned, O: Copy + Owned>(
+  report: Report<V, I, O>,
+  camps: [List<V>],
+) -> Bool {
+  not waiving.has_two_apart(camps)
+    or (report.disputes.size > 0
+      and not waiving.names_only(report.disputes[0].smallest.answers.keys(), camps))
+}
 
 // Every two of the input's answers are equivalent, both ways round.
 spec fn is_agreed<V: Key + Copy + Owned, I, O: Owned, E>(

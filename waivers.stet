@@ -41,33 +41,43 @@ pub fn Tracked.new<V: Key + Shown + Copy + Owned, I: Copy + Owned, O: Copy + Own
   panel: Panel<V>,
   take waiver: Waiver<V, I, O>,
 ) -> Tracked<V, I, O> fails WaiverError {
-  claim succeeds == is_a_difference(panel.versions, old waiver.camps)
+  claim succeeds == is_a_difference(panel, old waiver.camps)
   claim if succeeds {
     result.match_count == 0 and result.stands_for(old waiver, panel)
   }
 
-  check_camps(panel.versions, waiver.camps) catch problem {
-    fail WaiverError { reason: waiver.reason, problem }
+  if find_unknown(panel.versions, waiver.camps) is some(version) {
+    fail WaiverError { reason: waiver.reason, problem: :unknown_version("{version}") }
+  }
+
+  if not keeps_any_apart(waiver.camps) {
+    fail WaiverError { reason: waiver.reason, problem: :no_difference }
   }
 
   Tracked { pattern: Pattern.new(panel.versions, waiver.camps), waiver, match_count: 0 }
 }
 
-fn check_camps<V: Key + Shown + Copy + Owned>(versions: [V], camps: [List<V>]) fails WaiverProblem {
-  claim succeeds == is_a_difference(versions, camps)
+// The first version that the camps name, and that isn't one of these.
+pub fn find_unknown<V: Key + Copy + Owned>(versions: [V], camps: [List<V>]) -> V? {
+  claim (result is none) == names_only(versions, camps)
 
   for at, camp in camps {
-    invariant every done in camps[..at] {
-      every version in done { versions.has(version) }
-    }
+    invariant names_only(versions, camps[..at])
 
     for version in camp {
-      if not versions.has(version) { fail :unknown_version("{version}") }
+      if not versions.has(version) { return version }
     }
   }
 
-  named = versions.filter(version => camps.any(camp => camp.has(version)))
-  if Split.by_camps(named, camps).is_unanimous() { fail :no_difference }
+  none
+}
+
+pub fn keeps_any_apart<V: Key + Copy + Owned>(camps: [List<V>]) -> Bool {
+  claim result == has_two_apart(camps)
+
+  var named = Set<V>()
+  for camp in camps { named.extend(camp) }
+  not Split.by_camps(named.keys(), camps).is_unanimous()
 }
 
 // Says whether any waiver accepts a difference. Each one that does is credited, since a waiver that
@@ -91,18 +101,25 @@ pub fn apply<V: Key + Copy + Owned, I: Copy + Owned, O: Copy + Owned>(
   is_waived
 }
 
-// The camps name only these versions, and keep some two of those that they name apart.
-pub spec fn is_a_difference<V: Key + Copy + Owned>(versions: [V], camps: [List<V>]) -> Bool {
-  (every camp in camps {
+pub spec fn is_a_difference<V: Key + Copy + Owned>(panel: Panel<V>, camps: [List<V>]) -> Bool {
+  names_only(panel.versions, camps) and has_two_apart(camps)
+}
+
+pub spec fn names_only<V: Key + Copy + Owned>(versions: [V], camps: [List<V>]) -> Bool {
+  every camp in camps {
     every version in camp { versions.has(version) }
-  })
-    and any a in versions {
-      any b in versions {
-        pattern.names(camps, a)
-          and pattern.names(camps, b)
-          and every camp in camps { not (camp.has(a) and camp.has(b)) }
-      }
+  }
+}
+
+// Some two of the versions that the camps name share none of them.
+pub spec fn has_two_apart<V: Key + Copy + Owned>(camps: [List<V>]) -> Bool {
+  any a: V {
+    any b: V {
+      pattern.names(camps, a)
+        and pattern.names(camps, b)
+        and every camp in camps { not (camp.has(a) and camp.has(b)) }
     }
+  }
 }
 
 pub spec fn Tracked.stands_for(self, waiver: Waiver<V, I, O>, panel: Panel<V>) -> Bool {

@@ -153,3 +153,17 @@ test "a cut stays clear of what's waived by a waiver that leaves a version out" 
 test "a cut isn't held back by a waiver whose versions split another way" {
   expect cut_40(Waiver { ..without_fast(), camps: [[:legacy], [:port]] }) == 7
 }
+
+test "cutting refuses a waiver that keeps no two versions apart, even under the right reason" {
+  report = compare([40].first_items(each(0, 1)), [without_fast()], tie_from_7)
+  for camps in camps_with_no_difference() {
+    expect cut(report, [Waiver { ..without_fast(), camps }], never_run) fails :different_waivers
+  }
+}
+
+test "cutting refuses a waiver that names an unknown version, even under the right reason" {
+  three = Panel<Version>.new([:legacy, :port, :rewrite])
+  report = vote.compare(three, [40], tie_from_7, (a, b) => a == b, n => n, [without_fast()])
+  waiver = Waiver { ..without_fast(), camps: [[:legacy, :port], [:rewrite, :fast]] }
+  expect cut(report, [waiver], never_run) fails :different_waivers
+}
