@@ -155,10 +155,11 @@ spec fn agree<V: Key + Copy + Owned, I: Copy + Owned, O: Copy + Owned>(
     and same(y, x)
 }
 
-// The dispute has the group's split, and every waiver for that split.
+// The dispute has the group's split, every waiver for that split, and no other.
 pub spec fn Dispute.stands_for(self, group: Group<V, I, O>, waivers: [Waiver<V, I, O>]) -> Bool {
   @versions == group.smallest.answers.keys()
     and @split.is_named_by(@versions, group.camps)
+    and (every kept in @waivers { pattern.follows(@split, @versions, kept.camps) })
     and every waiver in waivers {
       if pattern.follows(@split, @versions, waiver.camps) {
         any kept in @waivers { identical(kept, waiver) }

@@ -10,11 +10,16 @@ pub type Pattern { named: List<Int>, split: Split }
 pub fn Pattern.new<V: Equal>(versions: [V], camps: [List<V>]) -> Pattern {
   claim result.stands_for(versions, camps)
 
-  positions = List.filled_by(versions.size, at => Int(at))
-  Pattern {
-    named: positions.filter(at => camps.any(camp => camp.has(versions[at]))),
-    split: Split.by_camps(versions, camps),
+  var named = List<Int>()
+  for at, version in versions {
+    invariant named.size <= at and every position in named { 0 <= position < at }
+    invariant every done in 0..at { named.has(done) == names(camps, versions[done]) }
+    invariant (named.size == at) == every done in 0..at { names(camps, versions[done]) }
+
+    if camps.any(camp => camp.has(version)) { named.push(at) }
   }
+
+  Pattern { named, split: Split.by_camps(versions, camps) }
 }
 
 // The versions that are named split among themselves exactly as the camps say.

@@ -1,6 +1,7 @@
 // Laws about the harm that must never happen. This file is only here for its proofs.
 
 import ./ballot
+import ./pattern { Pattern }
 import ./split { Camp, Split }
 import ./vote { CutError, Example, Findings, Panel, Report, Waiver, WaiverError }
 
@@ -58,6 +59,31 @@ pub proof fn a_split_is_only_who_agrees(one: Split, other: Split) {
   claim (one == other) == every a in 0..one.size() {
     every b in 0..one.size() { one.agree(a, b) == other.agree(a, b) }
   }
+}
+
+// A waiver that names every version matches its own split of the whole panel, and no other.
+pub proof fn naming_all_matches_one_split(versions: [Int], camps: [List<Int>], split: Split) {
+  require every version in versions { pattern.names(camps, version) }
+
+  claim if Pattern.new(versions, camps) returns waived
+      and Split.by_camps(versions, camps) returns whole {
+    waived.fits(split) == (split == whole)
+  }
+}
+
+// Whoever is left out, a waiver can't hide a difference between two versions in one of its camps.
+pub proof fn a_waiver_hides_no_rift(
+  versions: [Int],
+  camps: [List<Int>],
+  split: Split,
+  a: Int,
+  b: Int,
+) {
+  require split.size() == versions.size, 0 <= a < versions.size, 0 <= b < versions.size
+  require any camp in camps { camp.has(versions[a]) and camp.has(versions[b]) }
+  require not split.agree(a, b)
+
+  claim if Pattern.new(versions, camps) returns waived { not waived.fits(split) }
 }
 
 // Generic code is only proved for the functions that it's given, and the demo's are too well

@@ -75,9 +75,17 @@ pub fn find_unknown<V: Key + Copy + Owned>(versions: [V], camps: [List<V>]) -> V
 pub fn keeps_any_apart<V: Key + Copy + Owned>(camps: [List<V>]) -> Bool {
   claim result == has_two_apart(camps)
 
+  not Split.by_camps(named_in(camps), camps).is_unanimous()
+}
+
+// Lists each version once, however many camps it's in.
+fn named_in<V: Key + Copy + Owned>(camps: [List<V>]) -> List<V> {
+  claim names_only(result, camps)
+  claim every version in result { pattern.names(camps, version) }
+
   var named = Set<V>()
   for camp in camps { named.extend(camp) }
-  not Split.by_camps(named.keys(), camps).is_unanimous()
+  named.keys()
 }
 
 // Says whether any waiver accepts a difference. Each one that does is credited, since a waiver that

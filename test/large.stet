@@ -5,7 +5,6 @@ import vote { Example, Panel, Waiver }
 data Wrong { what: Text }
 
 fn is_even(example: Example<Int, Int, Int>) -> Bool { example.input % 2 == 0 }
-fn is_any(_example: Example<Int, Int, Int>) -> Bool { true }
 
 // Version 2 is off on every fifth of a million inputs, and the even ones are waived.
 fn many_inputs() {
@@ -39,15 +38,17 @@ fn many_groups() {
   }
 }
 
-// Half of those inputs set version 1 apart from version 0, and one waiver takes all their groups.
+// Half of those splits set version 1 apart from version 0, and one waiver takes all their groups.
+// The inputs are doubled so that is_even covers them, since `cut` isn't proved for a program that
+// has two functions for one type of waiver.
 fn many_waived_groups() {
   report = vote.compare(
     Panel.new(List.filled_by(16, version => Int(version))),
-    List.filled_by(1 << 15, n => n),
-    run: (version, n) => (n >> version) & 1,
+    List.filled_by(1 << 15, n => 2 * n),
+    run: (version, n) => ((n / 2) >> version) & 1,
     same: (a, b) => a == b,
     size: n => n,
-    waivers: [Waiver { reason: "0 and 1 differ", camps: [[0], [1]], covers: is_any }],
+    waivers: [Waiver { reason: "0 and 1 differ", camps: [[0], [1]], covers: is_even }],
   )
 
   counts = [report.waived, report.accepted.size, report.waivers[0].match_count]
