@@ -69,7 +69,7 @@ demo/main.stet is a longer version, with a tie and an unused waiver.
 | `run` | Gives one version's answer for one input. It may use files or the network. If it fails, so does the comparison. |
 | `same` | Says whether two answers are equivalent. It has to hold both ways round for them to agree. |
 | `size` | Measures an input. A group's example is its smallest, or the first of those. |
-| `waivers` | Each has a `reason`, the exact `camps` that you accept, and a named function, `covers`, that sees the `input` and the `answers`. Make it check the answers, since it waives whatever it covers. A waiver that leaves a version out, names an unknown one or describes agreement is refused before anything runs. |
+| `waivers` | Each has a `reason`, the `camps` that you accept, and a named function, `covers`, that sees the `input` and the `answers`. Make it check the answers, since it waives whatever it covers. A waiver is refused before anything runs if it names an unknown version, or keeps no two of those that it names apart. |
 
 To put refusals or crashes to the vote, return them as answers, in an optional or a variant. Only do that for a version's own failures. A cancel, a deadline or a lost connection hits every version alike, so as an answer it would pass for agreement. For a panic, `run` can be `(version, line) => unless_it_panics(() => count_words(version, line))`:
 
@@ -89,6 +89,47 @@ fn unless_it_panics<O: Copy + Owned>(work: concurrent fn() -> O) -> O? {
 An input on which every version panics is then agreed, unless your `same` says that `none` matches nothing. To print optional answers, use `text_by`.
 
 If the inputs don't fit in memory, make a `Poll.new(panel, waivers)`, call `add(input, run, same, size)` for each, and then `report()`. `add` returns `:agreed`, `:waived` or `:disputed`. A poll keeps one example for each group, and the position of each input that wasn't agreed.
+
+## Leaving versions out of a waiver
+A waiver need only name the versions that it's about. It matches an input when those split among themselves exactly as its camps say, and `covers` returns true. This one, from demo/newcomer.stet, leaves out a fourth version, `fast`:
+
+```stet
+// The rewrite counts tabs as spaces, and fast has to take one side or the other.
+fn is_due_to_tabs(example: Example<Version, Text, Int>) -> Bool {
+  count = count_words(:legacy, example.input.replace("\t", " "))
+  fast = example.answers.get(:fast)
+  example.answers.get(:rewrite) == count and (fast == count or fast == example.answers.get(:legacy))
+}
+
+fn main() {
+  lines: List<Text> = ["one two", "a\tb", "name\tage"]
+  tabs = Waiver<Version, Text, Int> {
+    reason: "tabs now separate words",
+    camps: [[:legacy, :port], [:rewrite]],
+    covers: is_due_to_tabs,
+  }
+
+  panel = Panel.new(Version.all)
+  report = vote.compare(panel, lines, count_words, (a, b) => a == b, line => line.size, [tabs])
+  Console.print("{report}")
+}
+```
+```text
+3 inputs: 1 agreed, 2 waived, 0 disputed
+
+Waived on 1 input
+  smallest: "a\x09b" (position 1)
+  3 votes: legacy = 1, port = 1, fast = 1
+  1 vote: rewrite = 2
+
+Waived on 1 input
+  smallest: "name\x09age" (position 2)
+  2 votes: legacy = 1, port = 1
+  2 votes: rewrite = 2, fast = 2
+
+Waiver used on 2 inputs: tabs now separate words
+```
+Waived inputs are still grouped by how the whole panel split, so one waiver may account for several groups. **A version that's left out may give any answer,** even one that takes neither side. `covers` sees every version's answer, so check it there if you mind, as this one does.
 
 ## What you get
 A `Report` has the counts `total`, `agreed`, `waived` and `disputed`, the groups in `disputes` and `accepted`, each waiver's count in `waivers`, and `unused_waivers()`. It prints as above, or by `text_by(show_input, show_answer)` if your values can't be printed. A group has its `camps`, their `votes`, the `positions` of its inputs, its `smallest` example and a `verdict`.
@@ -152,13 +193,13 @@ Disputed on 4 inputs: the likely outlier is port
 | Argument | What it is |
 |-|-|
 | `run`, `same`, `size` | The same as in the comparison. |
-| `propose` | Gives an iterator over simpler inputs, in the order to try them. `vote.text_removals` and `vote.list_removals` remove one stretch at a time, longer ones first, down to each single character or item. They never split a character, and build each proposal only when it's needed. For a few of your own, write `n => vote.in_order([n / 2, n - 1])`. |
-| `fetch` | Gives the input that was at a position. |
+| `propose` | Gives an iterator over simpler inputs, in the order to try them. `vote.text_removals` and `vote.list_removals` remove one stretch at a time, longer ones first, down to each single character or item. A character is a Unicode code point. They never split one, but may part a combining accent from its letter. They build each proposal only when it's needed. For a few of your own, write `n => vote.in_order([n / 2, n - 1])`. |
+| `fetch` | Gives the input that was at a position. A group's example is cut from the report's own copy, and isn't fetched. |
 | `inputs_per_group` | How many inputs to take from each disputed group: its example, and then the others by position. Fewer than one is refused. Waived groups aren't cut. |
 | `tries_per_input` | How many proposals may be run for each of them. Fewer than zero is refused. |
-| `waivers` | The comparison's, if it had any. They're refused unless they have the report's reasons, in the same order. |
+| `waivers` | The comparison's, if it had any. They're refused unless they have the report's reasons, in the same order. So is one that keeps no two versions apart or, if there's a dispute to cut, names an unknown version. |
 
-An input *shows the dispute* if its answers split exactly as the group's do, and no waiver matches it. A waiver sees a proposal's own size and answers, and the position of the input that it came from.
+An input *shows the dispute* if its answers split exactly as the group's do, and no waiver matches it, by the same rule as in a comparison. A waiver sees a proposal's own size and answers, and the position of the input that it came from.
 
 Each input that's taken is first run again, which isn't a try. If it no longer shows the dispute, it's *not reproduced*. Otherwise each proposal that's strictly smaller is a try, and the cut starts again from the first that shows the dispute. It's *finished* when no proposal is left, and *stopped at the limit* if it needs another try and has none.
 
@@ -173,15 +214,16 @@ These are proved for any number of versions, relatives, camps, waivers and input
 - **Counts.** Each input raises exactly one of agreed, waived and disputed, and `add` returns the name of that one. If `run` fails, the poll is unchanged. A report has those counts, and its groups list each input that wasn't agreed exactly once, and no other.
 - **Groups.** A poll puts a difference in the group for its split and status, and it replaces the group's example only if it's smaller. An example has its input's position, size and answers. Two versions share one of the group's camps exactly when their answers match both ways round.
 - **Verdicts.** The votes and the verdict of each group in a poll's report follow the rules above. Nobody is blamed unless a camp without them has more votes than each of the others, so a tie blames nobody. The verdict is `:overlap` exactly when agreement on that input isn't transitive.
-- **Waivers.** A poll keeps and reports every waiver that it's given. A difference is waived exactly when some waiver's camps give the same split and it covers the example, and each such waiver's count goes up by one. The waivers reported as unused are those whose count is 0.
-- **Refusals.** A panel is refused exactly when it has fewer than two versions, has one twice or lists an unknown relative. A comparison fails exactly when `run` does, or a waiver leaves a version out, names an unknown one or describes agreement.
+- **Waivers.** A poll keeps and reports every waiver that it's given. A difference is waived exactly when the versions that some waiver names split among themselves as its camps say and it covers the example, and each such waiver's count goes up by one. So a waiver that names every version matches only that one split, and none hides a difference inside one of its camps. The waivers reported as unused are those whose count is 0.
+- **Refusals.** A panel is refused exactly when it has fewer than two versions, has one twice or lists an unknown relative. A comparison fails exactly when `run` does, or a waiver names an unknown version or keeps no two of those that it names apart.
 - **Findings.** A finding has its input's real size and answers. They split exactly as its group's camps say, and at one of its positions at least, none of the waivers given to `cut` matches it. It's no larger than any input that led to it. `cut` takes as many of a group's inputs as it may, including the example, lists each of those once, in a finding or as not reproduced, and counts the rest as not taken. It keeps each group's camps, votes and verdict, and can only read the report. It refuses exactly the limits and waivers that this page says.
 
 Here is where the proofs stop:
 - Generic code is proved for the types and functions that this project gives it. Those in proved.stet stand for any answers, failures, sizes and matches, with Ints for versions and answers.
+- The prover can't finish `cut`'s claims for a program that has two different `covers` functions for one type of waiver. One function with different arguments, as in `is_due_to(_, "\t")`, is fine.
 - The claims that mention `run`'s answers don't cover a `run` or a `fetch` that has effects, such as reading a file.
 - The rules for groups, verdicts and waivers are proved for each call of a poll. `compare` is a loop around one, and less is proved of its own report: the total and the agreed count, which inputs are listed, each example's input and size, and the waivers' reasons. Nor can it waive more inputs than its waivers were used on, or blame anyone on a tie. The rest is only tested to be the poll's, including which differences are waived, the camps and the votes.
 - How far an input is cut is only tested. That covers the order of proposals, the limit on tries, which inputs are reproduced, which others are taken, which cuts make one finding, whether it's finished, and the ready-made proposals.
 - Indexes and counts are checked at run time where they aren't proved.
 
-These are only tested too: the order of groups, camps, outliers and findings, that each version runs once on each input, which mistake a refusal names, the printed text, and this page's `is_due_to` and `unless_it_panics`. The tests compare whole reports and each input's status with a plain model, on panels of up to 33 versions, and with a `same` that isn't transitive, symmetric or reflexive. They do the same for findings and the runs that led to them, on up to 9 versions. Others try about 70 versions, 300 waivers and a million inputs, and cut 100,000 characters or items.
+These are only tested too: the order of groups, camps, outliers and findings, that each version runs once on each input, which mistake a refusal names, the printed text, and this page's `is_due_to`, `is_due_to_tabs` and `unless_it_panics`. The tests compare whole reports and each input's status with a plain model, on panels of up to 33 versions, with waivers that leave versions out, and with a `same` that isn't transitive, symmetric or reflexive. They do the same for findings and the runs that led to them, on up to 9 versions. Others try about 70 versions, 300 waivers and a million inputs, and cut 100,000 characters or items.

@@ -1,0 +1,31 @@
+import system { FakeLog, FakeStdout }
+
+test "one waiver accounts for both of the sides that the newcomer takes" {
+  var stdout = FakeStdout.new()
+  code = with Console = edit stdout, Log = FakeLog.new() { main() }
+  expect code == 0
+  expect stdout.out.utf8_lossy() == """
+    3 inputs: 1 agreed, 2 waived, 0 disputed
+
+    Waived on 1 input
+      smallest: "a\\x09b" (position 1)
+      3 votes: legacy = 1, port = 1, fast = 1
+      1 vote: rewrite = 2
+
+    Waived on 1 input
+      smallest: "name\\x09age" (position 2)
+      2 votes: legacy = 1, port = 1
+      2 votes: rewrite = 2, fast = 2
+
+    Waiver used on 2 inputs: tabs now separate words
+
+    """
+}
+
+test "the waiver accepts the rewrite's right count, and no third answer from the newcomer" {
+  (rewrite, fast) = (each(0..5), each(0..5))
+  answers =
+    Map<Version, Int>.of_pairs([(:legacy, 1), (:port, 1), (:rewrite, rewrite), (:fast, fast)])
+  example = Example<Version, Text, Int> { position: 0, size: 3, input: "a\tb", answers }
+  expect is_due_to_tabs(example) == (rewrite == 2 and 1 <= fast <= 2)
+}
