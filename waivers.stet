@@ -61,9 +61,7 @@ pub fn Tracked.new<V: Key + Shown + Copy + Owned, I: Copy + Owned, O: Copy + Own
 pub fn find_unknown<V: Key + Copy + Owned>(versions: [V], camps: [List<V>]) -> V? {
   claim (result is none) == names_only(versions, camps)
 
-  for at, camp in camps {
-    invariant names_only(versions, camps[..at])
-
+  for camp in camps {
     for version in camp {
       if not versions.has(version) { return version }
     }
