@@ -211,19 +211,25 @@ Cutting changes nothing in the report, and isn't a use of any waiver. If `run`, 
 These are proved for any number of versions, relatives, camps, waivers and inputs, for calls that return:
 - **Families.** All the versions in a `related` list end up in one family, and no versions share one unless the lists link them. A camp of relatives has at most one vote, and no family votes for two separate camps.
 - **Agreement.** An input is agreed exactly when every two of its answers match both ways round.
-- **Counts.** Each input raises exactly one of agreed, waived and disputed, and `add` returns the name of that one. If `run` fails, the poll is unchanged. A report has those counts, and its groups list each input that wasn't agreed exactly once, and no other.
-- **Groups.** A poll puts a difference in the group for its split and status, and it replaces the group's example only if it's smaller. An example has its input's position, size and answers. Two versions share one of the group's camps exactly when their answers match both ways round.
-- **Verdicts.** The votes and the verdict of each group in a poll's report follow the rules above. Nobody is blamed unless a camp without them has more votes than each of the others, so a tie blames nobody. The verdict is `:overlap` exactly when agreement on that input isn't transitive.
-- **Waivers.** A poll keeps and reports every waiver that it's given. A difference is waived exactly when the versions that some waiver names split among themselves as its camps say and it covers the example, and each such waiver's count goes up by one. So a waiver that names every version matches only that one split, and none hides a difference inside one of its camps. The waivers reported as unused are those whose count is 0.
-- **Refusals.** A panel is refused exactly when it has fewer than two versions, has one twice or lists an unknown relative. A comparison fails exactly when `run` does, or a waiver names an unknown version or keeps no two of those that it names apart.
-- **Findings.** A finding has its input's real size and answers. They split exactly as its group's camps say, and at one of its positions at least, none of the waivers given to `cut` matches it. It's no larger than any input that led to it. `cut` takes as many of a group's inputs as it may, including the example, lists each of those once, in a finding or as not reproduced, and counts the rest as not taken. It keeps each group's camps, votes and verdict, and can only read the report. It refuses exactly the limits and waivers that this page says.
+- **Counts.** Each input is counted once, as agreed, waived or disputed, and a poll's `add` says which. If `run` fails, the poll is unchanged. A report's groups list each input that wasn't agreed exactly once, and no other.
+- **Refusals.** A panel is refused exactly when it has fewer than two versions, has one twice or lists an unknown relative. A comparison fails exactly when `run` does, or a waiver names an unknown version or keeps no two of those that it names apart. `cut` refuses exactly the limits and waivers that this page says.
+- **Findings.** A finding has its input's real size and answers, and is no larger than any input that led to it. Its answers split exactly as its group's do, and none of the waivers given to `cut` matches it. If a waiver looks at the position, that holds for at least one of the finding's positions.
+- **Cutting loses no input.** It takes as many of a group's inputs as it may, including the example. It lists each of those once, in a finding or as not reproduced, and counts the rest as not taken. It keeps each group's camps, votes and verdict, and can't change the report.
 
-Here is where the proofs stop:
-- Generic code is proved for the types and functions that this project gives it. Those in proved.stet stand for any answers, failures, sizes and matches, with Ints for versions and answers.
-- The prover can't finish `cut`'s claims for a program that has two different `covers` functions for one type of waiver. One function with different arguments, as in `is_due_to(_, "\t")`, is fine.
-- The claims that mention `run`'s answers don't cover a `run` or a `fetch` that has effects, such as reading a file.
-- The rules for groups, verdicts and waivers are proved for each call of a poll. `compare` is a loop around one, and less is proved of its own report: the total and the agreed count, which inputs are listed, each example's input and size, and the waivers' reasons. Nor can it waive more inputs than its waivers were used on, or blame anyone on a tie. The rest is only tested to be the poll's, including which differences are waived, the camps and the votes.
-- How far an input is cut is only tested. That covers the order of proposals, the limit on tries, which inputs are reproduced, which others are taken, which cuts make one finding, whether it's finished, and the ready-made proposals.
+These three are proved for each call of a `Poll`:
+- **Groups.** A difference goes in the waived or disputed group for its split, and replaces the group's example only if it's smaller. An example has its input's position, size and answers. Two versions share one of the group's camps exactly when their answers match both ways round.
+- **Verdicts.** Each group's votes and verdict follow the rules under "What you get". Nobody is blamed unless a camp without them has more votes than each of the others, so a tie blames nobody. The verdict is `:overlap` exactly when two versions that differ both match a third.
+- **Waivers.** Every waiver is kept and reported. A waiver matches exactly when the versions that it names split among themselves as its camps say, and `covers` returns true. So one that names every version matches only that split, and none matches when two versions in one of its camps differ. A difference is waived exactly when some waiver matches it, and counts as one use of each that does. The unused waivers are those with no uses.
+
+**For `compare`, those three are mostly just tested.** It's a loop around a poll, but it isn't proved to return that poll's report, so which differences it waives, its camps and its votes rest on tests. It is proved that its ties blame nobody, that each example has the input at its position and that input's size, that it lists every waiver, and that it waives no more inputs than its waivers have uses.
+
+Here is where else the proofs stop:
+- **If `run` or `fetch` has effects,** such as reading a file or using the network, what these rules say about its results isn't proved.
+- **That a cut gets anywhere is only tested.** The proofs would allow one that left every input whole, or called it not reproduced. Tests cover the order of proposals, the limit on tries, that only a waiver that matches holds a cut back, which inputs are taken and reproduced, which cuts make one finding, whether it's finished, and the ready-made proposals.
+- The proofs are for the types and functions that this project uses. Those in proved.stet stand for any answers, failures, sizes and matches, with Ints for versions and answers.
+- If you have `cut`'s rules proved again for your own program, the prover may not finish when two different `covers` functions serve one type of waiver. One function with different arguments, as in `is_due_to(_, "\t")`, is fine.
 - Indexes and counts are checked at run time where they aren't proved.
 
-These are only tested too: the order of groups, camps, outliers and findings, that each version runs once on each input, which mistake a refusal names, the printed text, and this page's `is_due_to`, `is_due_to_tabs` and `unless_it_panics`. The tests compare whole reports and each input's status with a plain model, on panels of up to 33 versions, with waivers that leave versions out, and with a `same` that isn't transitive, symmetric or reflexive. They do the same for findings and the runs that led to them, on up to 9 versions. Others try about 70 versions, 300 waivers and a million inputs, and cut 100,000 characters or items.
+These are only tested too: the order of groups, camps, outliers and findings, that each version runs once on each input, that a refusal comes before anything runs, which mistake it names, the printed text, and this page's `is_due_to`, `is_due_to_tabs` and `unless_it_panics`.
+
+The tests compare whole reports and each input's status with a plain model, on panels of up to 33 versions, with waivers that leave versions out, and with a `same` that isn't transitive, symmetric or reflexive. They do the same for findings and the runs that led to them, on up to 9 versions. Others try about 70 versions, 300 waivers and a million inputs, and cut 100,000 characters or items.
