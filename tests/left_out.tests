@@ -60,8 +60,8 @@ test "the versions that are named have to split as the camps say, on an input th
   expect report.disputes.map(group => group.verdict) == [:tie, :outliers([:legacy])]
 }
 
-test "a version that's left out may stand alone, but only beside the accepted difference" {
-  expect statuses([5, 6], without_fast()) == [:waived, :disputed]
+test "a version that's left out may not stand alone, even beside the accepted difference" {
+  expect statuses([5, 6], without_fast()) == [:disputed, :disputed]
 }
 
 test "a waiver that names every version still matches just its own split" {
