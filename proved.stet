@@ -86,6 +86,31 @@ pub proof fn a_waiver_hides_no_rift(
   claim if Pattern.new(versions, camps) returns waived { not waived.fits(split) }
 }
 
+// Any two versions that differ on a waived input, named or not, match two that the waiver keeps
+// apart. So there's no difference on the panel but the one that was accepted.
+pub proof fn a_waiver_hides_no_other_difference(
+  versions: [Int],
+  camps: [List<Int>],
+  split: Split,
+  a: Int,
+  b: Int,
+) {
+  require split.size() == versions.size, 0 <= a < versions.size, 0 <= b < versions.size
+  require not split.agree(a, b)
+
+  claim if Pattern.new(versions, camps) returns waived and waived.fits(split) {
+    any x, one in versions {
+      any y, other in versions {
+        split.agree(a, x)
+          and split.agree(b, y)
+          and pattern.names(camps, one)
+          and pattern.names(camps, other)
+          and every camp in camps { not (camp.has(one) and camp.has(other)) }
+      }
+    }
+  }
+}
+
 // Generic code is only proved for the functions that it's given, and the demo's are too well
 // behaved: its `same` is ==, and its `run` never fails. These look their results up in their
 // arguments, so that the proofs have to hold for any answers, failures, sizes and matches.

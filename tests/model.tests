@@ -28,14 +28,14 @@ data Model {
   accepted: List<Accepted> = [],
 }
 
-fn Model.sides_with(self, row: Row, x: Version, y: Version) -> Bool {
+fn Model.matches(self, row: Row, x: Version, y: Version) -> Bool {
   (one, other) = (row.answers[x], row.answers[y])
   x == y or (@same.holds(one, other) and @same.holds(other, one))
 }
 
-// For each version, those that side with it.
+// For each version, those that match it.
 fn Model.allies(self, row: Row) -> List<List<Version>> {
-  @versions.map(x => @versions.filter(y => @sides_with(row, x, y)))
+  @versions.map(x => @versions.filter(y => @matches(row, x, y)))
 }
 
 fn Model.is_agreed(self, row: Row) -> Bool { @allies(row).all(allies => allies == @versions) }
@@ -47,7 +47,7 @@ fn Model.overlaps(self, row: Row) -> Bool {
 // Camps that overlap can be listed in many ways, and the plainest is a camp for each pair.
 fn Model.camps_of(self, row: Row) -> List<List<Version>> {
   if not @overlaps(row) { return Set.of(@allies(row)).keys() }
-  @versions.flat_map(x => @versions.filter(y => @sides_with(row, x, y)).map(y => [x, y].list()))
+  @versions.flat_map(x => @versions.filter(y => @matches(row, x, y)).map(y => [x, y].list()))
 }
 
 fn Model.family_of(self, version: Version) -> List<Version> {
@@ -79,10 +79,17 @@ fn Model.seen_by(self, accepted: Accepted) -> Model {
   Model { versions: @versions.filter(x => not accepted.left_out.has(x)), related: [], same: @same }
 }
 
+// The two match, and every other version on the panel matches both of them or neither.
+fn Model.sides_with(self, row: Row, x: Version, y: Version) -> Bool {
+  @matches(row, x, y)
+    and @versions.all(z => z == x or z == y or @matches(row, z, x) == @matches(row, z, y))
+}
+
 fn Model.accepts(self, accepted: Accepted, row: Row) -> Bool {
   named = @seen_by(accepted).versions
   row.size <= accepted.up_to
-    and named.all(x => named.all(y => @sides_with(row, x, y) == @sides_with(accepted.like, x, y)))
+    and named.all(x => named.all(y => @matches(row, x, y) == @matches(accepted.like, x, y)))
+    and accepted.left_out.all(x => named.any(y => @sides_with(row, x, y)))
 }
 
 fn Model.status_of(self, row: Row) -> Status {
