@@ -1,15 +1,14 @@
 # Notes
 
 ## Open questions
-The spec leaves these open. Each says what the package does today.
-- **Should a version that a waiver leaves out have to take one of its sides?** No. The ticket's rule only looks at the versions that are named, so (a, a, b, c) is waived like (a, a, b, b), in a group of its own. A waiver's test can insist on a side, as README's does.
+None.
 
 ## Rules that always hold
 1. Versions that we declared to share ancestry cast one vote between them.
 2. A tie blames nobody.
 3. Every input is counted exactly once, as agreed, waived or disputed, and a poll's `add` says which.
 4. An input is agreed exactly when every two of its answers are equivalent, both ways round.
-5. A waiver never hides a difference other than the one that we accepted, which is its exact split among the versions that it names, on the examples that its own test covers.
+5. A waiver never hides a difference other than the one that we accepted, whichever versions it leaves out. That difference is its exact split among the versions that it names, on the examples that its own test covers. Each version that it leaves out has to side with one that it names: the two match, and every other version on the panel matches both of them or neither.
 6. A waiver that matched nothing is reported as unused, and one that matched something isn't.
 7. Inputs that split the same way are in one group, and its example is the smallest of them.
 8. A finding shows its group's dispute, and is never larger than an input that led to it.

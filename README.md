@@ -91,7 +91,7 @@ An input on which every version panics is then agreed, unless your `same` says t
 If the inputs don't fit in memory, make a `Poll.new(panel, waivers)`, call `add(input, run, same, size)` for each, and then `report()`. `add` returns `:agreed`, `:waived` or `:disputed`. A poll keeps one example for each group, and the position of each input that wasn't agreed.
 
 ## Leaving versions out of a waiver
-A waiver need only name the versions that it's about. It matches an input when those split among themselves exactly as its camps say, and `covers` returns true. This one, from demo/newcomer.stet, leaves out a fourth version, `fast`:
+A waiver need only name the versions that it's about. It matches an input when those split among themselves exactly as its camps say, each version that it leaves out *sides with* one that it names, and `covers` returns true. One version sides with another if the two match, and every other version on the panel matches both of them or neither. This waiver, from demo/newcomer.stet, leaves out a fourth version, `fast`:
 
 ```stet
 // The rewrite counts tabs as spaces, and fast has to take one side or the other.
@@ -129,7 +129,7 @@ Waived on 1 input
 
 Waiver used on 2 inputs: tabs now separate words
 ```
-Waived inputs are still grouped by how the whole panel split, so one waiver may account for several groups. **A version that's left out may give any answer,** even one that takes neither side. `covers` sees every version's answer, so check it there if you mind, as this one does.
+Waived inputs are still grouped by how the whole panel split, so one waiver may account for several groups. A waiver doesn't match when a version that it leaves out gives a third answer, when two of those agree only with each other, or when, under a tolerance, one matches just part of a camp or bridges two. Such an input is no use of that waiver, and is disputed unless another matches it.
 
 ## What you get
 A `Report` has the counts `total`, `agreed`, `waived` and `disputed`, the groups in `disputes` and `accepted`, each waiver's count in `waivers`, and `unused_waivers()`. It prints as above, or by `text_by(show_input, show_answer)` if your values can't be printed. A group has its `camps`, their `votes`, the `positions` of its inputs, its `smallest` example and a `verdict`.
@@ -219,7 +219,7 @@ These are proved for any number of versions, relatives, camps, waivers and input
 These three are proved for each call of a `Poll`:
 - **Groups.** A difference goes in the waived or disputed group for its split, and replaces the group's example only if it's smaller. An example has its input's position, size and answers. Two versions share one of the group's camps exactly when their answers match both ways round.
 - **Verdicts.** Each group's votes and verdict follow the rules under "What you get". Nobody is blamed unless a camp without them has more votes than each of the others, so a tie blames nobody. The verdict is `:overlap` exactly when two versions that differ both match a third.
-- **Waivers.** Every waiver is kept and reported. A waiver matches exactly when the versions that it names split among themselves as its camps say, and `covers` returns true. So one that names every version matches only that split, and none matches when two versions in one of its camps differ. A difference is waived exactly when some waiver matches it, and counts as one use of each that does. The unused waivers are those with no uses.
+- **Waivers.** Every waiver is kept and reported. A waiver matches exactly when the versions that it names split among themselves as its camps say, each of the others sides with one of them, and `covers` returns true. So one that names every version matches only that split, and none matches when two versions in one of its camps differ. When a waiver matches, any two versions on the panel that differ match two that it keeps apart. A difference is waived exactly when some waiver matches it, and counts as one use of each that does. The unused waivers are those with no uses.
 
 **For `compare`, those three are mostly just tested.** It's a loop around a poll, but it isn't proved to return that poll's report, so which differences it waives, its camps and its votes rest on tests. It is proved that its ties blame nobody, that each example has the input at its position and that input's size, that it lists every waiver, and that it waives no more inputs than its waivers have uses.
 

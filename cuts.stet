@@ -127,7 +127,8 @@ spec fn splits_into<V: Key + Copy + Owned, I: Copy + Owned, O: Copy + Owned>(
   }
 }
 
-// The same, but only among the versions that the camps name.
+// The same, but only among the versions that the camps name. Each of the others sides with one of
+// those.
 spec fn follows<V: Key + Copy + Owned, I: Copy + Owned, O: Copy + Owned>(
   example: Example<V, I, O>,
   versions: [V],
@@ -135,9 +136,22 @@ spec fn follows<V: Key + Copy + Owned, I: Copy + Owned, O: Copy + Owned>(
   same: pure fn(O, O) -> Bool,
 ) -> Bool {
   every a, one in versions {
-    every b, other in versions {
-      if a != b and pattern.names(camps, one) and pattern.names(camps, other) {
-        agree(example, one, other, same) == any camp in camps { camp.has(one) and camp.has(other) }
+    if pattern.names(camps, one) {
+      every b, other in versions {
+        if a != b and pattern.names(camps, other) {
+          agree(example, one, other, same)
+            == any camp in camps { camp.has(one) and camp.has(other) }
+        }
+      }
+    } else {
+      any b, other in versions {
+        pattern.names(camps, other)
+          and agree(example, one, other, same)
+          and every c, third in versions {
+            c == a
+              or c == b
+              or agree(example, one, third, same) == agree(example, other, third, same)
+          }
       }
     }
   }

@@ -61,6 +61,16 @@ pub fn Split.agree(self, a: Int, b: Int) -> Bool {
   @agreement[a][b]
 }
 
+// The two agree, and every other version agrees with both of them or with neither.
+pub fn Split.sides_with(self, a: Int, b: Int) -> Bool {
+  require 0 <= a < @size(), 0 <= b < @size()
+
+  claim result
+    == (@agree(a, b) and every other in 0..@size() { @agree(a, other) == @agree(b, other) })
+
+  @agreement[a] == @agreement[b]
+}
+
 pub fn Split.is_unanimous(self) -> Bool {
   claim result == every a in 0..@size() {
     every b in 0..@size() { @agree(a, b) }

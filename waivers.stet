@@ -6,8 +6,9 @@ import ./piles { Example }
 import ./split { Split }
 
 // Accepts an input if the versions that the camps name, in any order, split among themselves into
-// exactly those camps, and `covers` returns true for it. A version that's left out may give any
-// answer, and only `covers` can object to it.
+// exactly those camps, each version that's left out sides with one that's named, and `covers`
+// returns true for it. Two versions side with each other if they match, and every other version on
+// the panel matches both of them or neither.
 pub data Waiver<V: Key + Copy + Owned, I: Copy + Owned, O: Copy + Owned> {
   reason: Text,
   camps: List<List<V>>,
