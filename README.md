@@ -94,6 +94,15 @@ If the inputs don't fit in memory, make a `Poll.new(panel, waivers)`, call `add(
 A waiver need only name the versions that it's about. It matches an input when those split among themselves exactly as its camps say, each version that it leaves out *sides with* one that it names, and `covers` returns true. One version sides with another if the two match, and every other version on the panel matches both of them or neither. This waiver, from demo/newcomer.stet, leaves out a fourth version, `fast`:
 
 ```stet
+import team/vote { Example, Panel, Waiver }
+
+type Version = legacy | port | rewrite | fast
+
+fn count_words(version: Version, line: Text) -> Int {
+  if version == :rewrite or (version == :fast and line.size >= 8) { return line.words().count() }
+  line.split(' ').filter(word => not word.is_empty()).size
+}
+
 // The rewrite counts tabs as spaces, and fast has to take one side or the other.
 fn is_due_to_tabs(example: Example<Version, Text, Int>) -> Bool {
   count = count_words(:legacy, example.input.replace("\t", " "))
@@ -152,6 +161,10 @@ A vote isn't an answer key. Versions that share a bug will agree, or outvote the
 A group's example is one of your own inputs, so it may be long, and it may show only one of the group's bugs. After `compare` or a poll's `report()`, `cut` looks for simpler inputs with the same dispute. This is from demo/escapers.stet:
 
 ```stet
+import team/vote { Panel }
+
+type Version = legacy | port | rewrite
+
 fn escape(version: Version, line: Text) -> Text {
   match version {
     :legacy | :rewrite => line.replace("&", "&amp;").replace("]]>", "]]&gt;")
