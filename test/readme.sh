@@ -34,3 +34,27 @@ for code in example*.code; do
   # Only the first one fails when there's a dispute.
   if [ "$code" = example1.code ]; then [ $status = 1 ]; else [ $status = 0 ]; fi
 done
+
+# Runs an example's word counters on two lines with tabs, with some statements put at the top of
+# `count_words`, and checks the counts. Its waiver calls the same, changed, function.
+check_counters() {
+  lines='  lines: List<Text> = ["a\tb", "a\t& b"]' statements=$2 awk '
+    { print (/^  lines: / ? ENVIRON["lines"] : $0) }
+    /^fn count_words/ { print ENVIRON["statements"] }
+  ' "$1" > changed
+  run < changed
+  head -n 1 printed > counts
+  echo "2 inputs: 0 agreed, $3" | diff - counts
+}
+
+bug='  if version is :legacy | :port and line == "a\t& b" { return 999 }'
+fast='  if version == :fast { return line.words().count() }'
+
+check_counters example1.code "" "2 waived, 0 disputed"
+check_counters example1.code "$bug" "1 waived, 1 disputed"
+grep -A 2 '^Disputed' printed | grep -q 'legacy = 999, port = 999'
+
+check_counters example2.code "$fast" "2 waived, 0 disputed"
+check_counters example2.code "$fast
+$bug" "1 waived, 1 disputed"
+grep -A 2 '^Disputed' printed | grep -q 'legacy = 999, port = 999'
