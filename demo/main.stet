@@ -20,6 +20,21 @@ fn is_due_to(example: Example<Version, Text, Int>, separator: Str) -> Bool {
   count_words(:rewrite, spaced) == count and example.answers.get(:rewrite) == count
 }
 
+fn waivers() -> List<Waiver<Version, Text, Int>> {
+  [
+    Waiver {
+      reason: "tabs now separate words",
+      camps: [[:legacy, :port], [:rewrite]],
+      covers: is_due_to(_, "\t"),
+    },
+    Waiver {
+      reason: "so do hyphens",
+      camps: [[:legacy, :port], [:rewrite]],
+      covers: is_due_to(_, "-"),
+    },
+  ]
+}
+
 fn compare_counters(lines: [Text]) -> Report<Version, Text, Int> {
   vote.compare(
     Panel.new(Version.all, related: [[:legacy, :port]]),
@@ -27,18 +42,7 @@ fn compare_counters(lines: [Text]) -> Report<Version, Text, Int> {
     run: count_words,
     same: (a, b) => a == b,
     size: line => line.size,
-    waivers: [
-      Waiver {
-        reason: "tabs now separate words",
-        camps: [[:legacy, :port], [:rewrite]],
-        covers: is_due_to(_, "\t"),
-      },
-      Waiver {
-        reason: "so do hyphens",
-        camps: [[:legacy, :port], [:rewrite]],
-        covers: is_due_to(_, "-"),
-      },
-    ],
+    waivers: waivers(),
   )
 }
 

@@ -55,3 +55,21 @@ test "the waiver for tabs accepts the right count and no other" {
   example = Example<Version, Text, Int> { position: 0, size: 5, input: "a\tb c", answers }
   expect is_due_to(example, "\t") == (count == 3)
 }
+
+test "no waiver hides a wrong count, whichever versions give it" (gaps: List<Gap>, error: u16) {
+  line = "a" + gaps.map(gap => "{gap.text}a").join("")
+  for wrong in 1..8 {
+    // Each bit of `wrong` stands for a version.
+    report = vote.compare(
+      Panel.new(Version.all),
+      [line, line + "\ta", line + "-a"],
+      run: (version, one) => count_words(version, one)
+        + ((wrong >> Int(version)) & 1) * (Int(error) + 1),
+      same: (a, b) => a == b,
+      size: one => one.size,
+      waivers: waivers(),
+    )
+
+    expect report.waived == 0
+  }
+}

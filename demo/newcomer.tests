@@ -29,3 +29,22 @@ test "the waiver accepts the rewrite's right count, and no third answer from the
   example = Example<Version, Text, Int> { position: 0, size: 3, input: "a\tb", answers }
   expect is_due_to_tabs(example) == (rewrite == 2 and 1 <= fast <= 2)
 }
+
+test "the waiver covers the right count on each side, and no other" (
+  are_tabs: List<Bool>,
+  error: i16,
+) {
+  line = "a\ta" + are_tabs.map(is_tab => if is_tab { "\ta" } else { " a" }).join("")
+  (old_count, new_count) = (1 + are_tabs.count(is_tab => not is_tab), 2 + are_tabs.size)
+  for (legacy, rewrite) in [
+    (old_count + error, new_count),
+    (old_count, new_count + error),
+    (old_count + error, new_count + error),
+    (old_count, new_count),
+  ] {
+    answers =
+      Map.of(Version.all, version => (version, if version == :rewrite { rewrite } else { legacy }))
+    example = Example<Version, Text, Int> { position: 0, size: line.size, input: line, answers }
+    expect is_due_to_tabs(example) == (legacy == old_count and rewrite == new_count)
+  }
+}
