@@ -16,6 +16,7 @@ None.
 10. Cutting changes no count, group or verdict in the report, and uses no waiver.
 11. A waiver that names every version matches its own split of the whole panel, and no other.
 12. A waiver matches by the same rule in cutting as in a comparison.
+13. Every sample waiver, in README.md and in the demos, checks the answers on both sides.
 
 ## Other rules
 - Groups are listed in the order that they were first seen, and positions count from 0.

@@ -16,12 +16,17 @@ fn count_words(version: Version, line: Text) -> Int {
   }
 }
 
-// Covers a line if legacy and the rewrite both give the rewrite's answer once this separator is
-// turned into spaces. To ask only whether the line has one would hide any other bug on that line.
+// The count that legacy and the rewrite both give, if they do.
+fn agreed_count(line: Text) -> Int? {
+  count = count_words(:legacy, line)
+  if count_words(:rewrite, line) == count { count } else { none }
+}
+
+// Covers a line if legacy took this separator for a letter, and the rewrite took it for a space. To
+// check just one side, or only that the line has one, would hide any other bug on that line.
 fn is_due_to(example: Example<Version, Text, Int>, separator: Str) -> Bool {
-  spaced = example.input.replace(separator, " ")
-  count = count_words(:legacy, spaced)
-  count_words(:rewrite, spaced) == count and example.answers.get(:rewrite) == count
+  example.answers[:legacy] == agreed_count(example.input.replace(separator, "x"))
+    and example.answers[:rewrite] == agreed_count(example.input.replace(separator, " "))
 }
 
 fn main() -> u8 {
@@ -69,7 +74,7 @@ demo/main.stet is a longer version, with a tie and an unused waiver.
 | `run` | Gives one version's answer for one input. It may use files or the network. If it fails, so does the comparison. |
 | `same` | Says whether two answers are equivalent. It has to hold both ways round for them to agree. |
 | `size` | Measures an input. A group's example is its smallest, or the first of those. |
-| `waivers` | Each has a `reason`, the `camps` that you accept, and a named function, `covers`, that sees the `input` and the `answers`. Make it check the answers, since it waives whatever it covers. A waiver is refused before anything runs if it names an unknown version, or keeps no two of those that it names apart. |
+| `waivers` | Each has a `reason`, the `camps` that you accept, and a named function, `covers`, that sees the `input` and the `answers`. Make it check the answers on both sides, since it waives whatever it covers. Don't get the answer to expect by running a version on the same input, which would repeat its bug. A waiver is refused before anything runs if it names an unknown version, or keeps no two of those that it names apart. |
 
 To put refusals or crashes to the vote, return them as answers, in an optional or a variant. Only do that for a version's own failures. A cancel, a deadline or a lost connection hits every version alike, so as an answer it would pass for agreement. For a panic, `run` can be `(version, line) => unless_it_panics(() => count_words(version, line))`:
 
@@ -103,11 +108,17 @@ fn count_words(version: Version, line: Text) -> Int {
   line.split(' ').filter(word => not word.is_empty()).size
 }
 
-// The rewrite counts tabs as spaces, and fast has to take one side or the other.
+// The count that legacy and the rewrite both give, if they do.
+fn agreed_count(line: Text) -> Int? {
+  count = count_words(:legacy, line)
+  if count_words(:rewrite, line) == count { count } else { none }
+}
+
+// Legacy takes a tab for a letter, and the rewrite takes it for a space. The waiver's camps see to it
+// that port matches legacy, and that fast takes one side or the other.
 fn is_due_to_tabs(example: Example<Version, Text, Int>) -> Bool {
-  count = count_words(:legacy, example.input.replace("\t", " "))
-  fast = example.answers.get(:fast)
-  example.answers.get(:rewrite) == count and (fast == count or fast == example.answers.get(:legacy))
+  example.answers[:legacy] == agreed_count(example.input.replace("\t", "x"))
+    and example.answers[:rewrite] == agreed_count(example.input.replace("\t", " "))
 }
 
 fn main() {

@@ -12,12 +12,17 @@ fn count_words(version: Version, line: Text) -> Int {
   }
 }
 
-// Covers a line if legacy and the rewrite both give the rewrite's answer once this separator is
-// turned into spaces. To ask only whether the line has one would hide any other bug on that line.
+// The count that legacy and the rewrite both give, if they do.
+fn agreed_count(line: Text) -> Int? {
+  count = count_words(:legacy, line)
+  if count_words(:rewrite, line) == count { count } else { none }
+}
+
+// Covers a line if legacy took this separator for a letter, and the rewrite took it for a space. To
+// check just one side, or only that the line has one, would hide any other bug on that line.
 fn is_due_to(example: Example<Version, Text, Int>, separator: Str) -> Bool {
-  spaced = example.input.replace(separator, " ")
-  count = count_words(:legacy, spaced)
-  count_words(:rewrite, spaced) == count and example.answers.get(:rewrite) == count
+  example.answers[:legacy] == agreed_count(example.input.replace(separator, "x"))
+    and example.answers[:rewrite] == agreed_count(example.input.replace(separator, " "))
 }
 
 fn waivers() -> List<Waiver<Version, Text, Int>> {

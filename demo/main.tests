@@ -58,11 +58,12 @@ test "the waiver for tabs accepts the right count and no other" {
 
 test "no waiver hides a wrong count, whichever versions give it" (gaps: List<Gap>, error: u16) {
   line = "a" + gaps.map(gap => "{gap.text}a").join("")
+  lines = [line, line + "\ta", line + "-a"]
   for wrong in 1..8 {
     // Each bit of `wrong` stands for a version.
     report = vote.compare(
       Panel.new(Version.all),
-      [line, line + "\ta", line + "-a"],
+      lines,
       run: (version, one) => count_words(version, one)
         + ((wrong >> Int(version)) & 1) * (Int(error) + 1),
       same: (a, b) => a == b,
@@ -70,6 +71,11 @@ test "no waiver hides a wrong count, whichever versions give it" (gaps: List<Gap
       waivers: waivers(),
     )
 
-    expect report.waived == 0
+    // If the rewrite alone counts one more word for each hyphen, that's an accepted difference.
+    accepted = lines.count(one => {
+      wrong == 4 and one.count("-") == Int(error) + 1 and not one.has('\t') and not one.has('\n')
+    })
+
+    expect report.waivers.map(waiver => waiver.match_count) == [0, accepted]
   }
 }

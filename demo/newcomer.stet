@@ -9,11 +9,17 @@ fn count_words(version: Version, line: Text) -> Int {
   line.split(' ').filter(word => not word.is_empty()).size
 }
 
-// The rewrite counts tabs as spaces, and fast has to take one side or the other.
+// The count that legacy and the rewrite both give, if they do.
+fn agreed_count(line: Text) -> Int? {
+  count = count_words(:legacy, line)
+  if count_words(:rewrite, line) == count { count } else { none }
+}
+
+// Legacy takes a tab for a letter, and the rewrite takes it for a space. The waiver's camps see to
+// it that port matches legacy, and that fast takes one side or the other.
 fn is_due_to_tabs(example: Example<Version, Text, Int>) -> Bool {
-  count = count_words(:legacy, example.input.replace("\t", " "))
-  fast = example.answers.get(:fast)
-  example.answers.get(:rewrite) == count and (fast == count or fast == example.answers.get(:legacy))
+  example.answers[:legacy] == agreed_count(example.input.replace("\t", "x"))
+    and example.answers[:rewrite] == agreed_count(example.input.replace("\t", " "))
 }
 
 fn main() {

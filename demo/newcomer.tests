@@ -24,10 +24,17 @@ test "one waiver accounts for both of the sides that the newcomer takes" {
 
 test "the waiver accepts the rewrite's right count, and no third answer from the newcomer" {
   (rewrite, fast) = (each(0..5), each(0..5))
-  answers =
-    Map<Version, Int>.of_pairs([(:legacy, 1), (:port, 1), (:rewrite, rewrite), (:fast, fast)])
-  example = Example<Version, Text, Int> { position: 0, size: 3, input: "a\tb", answers }
-  expect is_due_to_tabs(example) == (rewrite == 2 and 1 <= fast <= 2)
+  tabs = Waiver<Version, Text, Int> {
+    reason: "tabs",
+    camps: [[:legacy, :port], [:rewrite]],
+    covers: is_due_to_tabs,
+  }
+
+  var poll = vote.Poll.new(Panel.new(Version.all), [tabs])
+  answers = [1, 1, rewrite, fast]
+  status =
+    poll.add("a\tb", (version, _) => answers[Int(version)], (a, b) => a == b, line => line.size)
+  expect (status == :waived) == (rewrite == 2 and 1 <= fast <= 2)
 }
 
 test "the waiver covers the right count on each side, and no other" (
