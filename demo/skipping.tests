@@ -1,0 +1,12 @@
+import system { FakeStdout }
+
+with Console = FakeStdout.new()
+
+test "all three disputes are cut after a line is skipped" {
+  (report, findings) = poll_and_cut(["R&D", "BAD", "plain", "a[b[0]]> 1", "x & y"])
+  expect (report.total, report.agreed, report.disputed) == (4, 1, 3)
+  expect report.disputes.map(group => group.positions) == [[0, 2, 3]]
+  expect findings.groups[0].findings.map(finding => (finding.input, finding.positions))
+    == [("&", [0, 3]), ("]]>", [2])]
+  expect findings.groups[0].not_reproduced.is_empty()
+}
