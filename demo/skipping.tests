@@ -10,3 +10,22 @@ test "all three disputes are cut after a line is skipped" {
     == [("&", [0, 3]), ("]]>", [2])]
   expect findings.groups[0].not_reproduced.is_empty()
 }
+
+table Line   | text: Str | cause: Str {
+  unreadable | "BAD"     | ""
+  plain      | "plain"   | ""
+  ampersand  | "x & y"   | "&"
+  brackets   | "a]]>b"   | "]]>"
+}
+
+test "each dispute is cut to its own cause, whichever lines are skipped" (lines: List<Line>) {
+  (report, findings) = poll_and_cut(lines.map(line => Text(line.text)))
+  var causes = List.filled(report.total, Text(""))
+  for group in findings.groups {
+    for finding in group.findings {
+      for position in finding.positions { causes[position] = finding.input }
+    }
+  }
+
+  expect causes == lines.filter(line => line != :unreadable).map(line => Text(line.cause))
+}
