@@ -17,6 +17,7 @@ None.
 11. A waiver that names every version matches its own split of the whole panel, and no other.
 12. A waiver matches by the same rule in cutting as in a comparison.
 13. Every sample waiver, in README.md and in the demos, checks the answers on both sides.
+14. An input that fails takes no position.
 
 ## Other rules
 - Groups are listed in the order that they were first seen, and positions count from 0.

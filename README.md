@@ -95,6 +95,8 @@ An input on which every version panics is then agreed, unless your `same` says t
 
 If the inputs don't fit in memory, make a `Poll.new(panel, waivers)`, call `add(input, run, same, size)` for each, and then `report()`. `add` returns `:agreed`, `:waived` or `:disputed`. A poll keeps one example for each group, and the position of each input that wasn't agreed.
 
+**An input that fails takes no position.** If `run` fails, so does `add`, and you can try that input again or skip it. Once you've skipped one, positions no longer match your own numbering, and `lines[position]` is the wrong line. [Skipping an input that fails](#skipping-an-input-that-fails) shows how to fetch the right one.
+
 ## Leaving versions out of a waiver
 A waiver need only name the versions that it's about. It matches an input when those split among themselves exactly as its camps say, each version that it leaves out *sides with* one that it names, and `covers` returns true. One version sides with another if the two match, and every other version on the panel matches both of them or neither. This waiver, from demo/newcomer.stet, leaves out a fourth version, `fast`:
 
@@ -218,7 +220,7 @@ Disputed on 4 inputs: the likely outlier is port
 |-|-|
 | `run`, `same`, `size` | The same as in the comparison. |
 | `propose` | Gives an iterator over simpler inputs, in the order to try them. `vote.text_removals` and `vote.list_removals` remove one stretch at a time, longer ones first, down to each single character or item. A character is a Unicode code point. They never split one, but may part a combining accent from its letter. They build each proposal only when it's needed. For a few of your own, write `n => vote.in_order([n / 2, n - 1])`. |
-| `fetch` | Gives the input that was at a position. A group's example is cut from the report's own copy, and isn't fetched. |
+| `fetch` | Gives the input that was at a position. In a poll, positions only count the inputs that didn't fail. A group's example is cut from the report's own copy, and isn't fetched. |
 | `inputs_per_group` | How many inputs to take from each disputed group: its example, and then the others by position. Fewer than one is refused. Waived groups aren't cut. |
 | `tries_per_input` | How many proposals may be run for each of them. Fewer than zero is refused. |
 | `waivers` | The comparison's, if it had any. They're refused unless they have the report's reasons, in the same order. So is one that keeps no two versions apart or, if there's a dispute to cut, names an unknown version. |
@@ -230,6 +232,80 @@ Each input that's taken is first run again, which isn't a try. If it no longer s
 The result has `groups`, each with its `camps`, `votes`, `verdict`, `findings`, the positions that were `not_reproduced` and the number `not_taken`. Cuts that end at equal inputs make one finding, so inputs need `==` for this step, and for no other. A finding has the `input`, its `size`, the `answers`, the `positions` that led to it, and `is_finished` if any of those cuts finished. Those with the most positions come first, and then those with the lowest. The result prints as above, or by `text_by`, and marks a finding that stopped at the limit.
 
 Cutting changes nothing in the report, and isn't a use of any waiver. If `run`, `fetch` or your iterator fails, so does `cut`, and you still have the report. Each cut is compared with its group's findings so far, which is only slow once those number tens of thousands.
+
+## Skipping an input that fails
+Note where each input came from once `add` has succeeded, and fetch through those notes. This is demo/skipping.stet:
+
+```stet
+import team/vote { Findings, Panel, Poll, Report }
+
+type Version = legacy | port | rewrite
+data Unreadable {}
+
+fn escape(version: Version, line: Text) -> Text {
+  if version == :port and line == "BAD" { fail Unreadable {} }
+  match version {
+    :legacy | :rewrite => line.replace("&", "&amp;").replace("]]>", "]]&gt;")
+    :port => line.replace("&", "&amp")
+  }
+}
+
+fn poll_and_cut(
+  lines: [Text],
+  inputs_per_group: Int = 10,
+) -> (Report<Version, Text, Text>, Findings<Version, Text, Text>) {
+  var poll = Poll<Version, Text, Text>.new(Panel.new(Version.all))
+
+  // A line that fails takes no position, so this has the index of the line at each position.
+  var indexes = List<Int>()
+  for index, line in lines {
+    _ = poll.add(line, escape, (a, b) => a == b, one => one.size) catch Unreadable(_) {
+      Console.print("skipped line {index}: {line}")
+      continue
+    }
+
+    indexes.push(index)
+  }
+
+  report = poll.report()
+  findings = vote.cut(
+    report,
+    run: escape,
+    same: (a, b) => a == b,
+    size: line => line.size,
+    propose: vote.text_removals,
+    fetch: position => lines[indexes[position]],
+    inputs_per_group: inputs_per_group,
+    tries_per_input: 1000,
+  )
+
+  (report, findings)
+}
+
+fn main() {
+  (report, findings) = poll_and_cut(["R&D", "BAD", "plain", "a[b[0]]> 1", "x & y"])
+  Console.print("{report}\n\n{findings}")
+}
+```
+```text
+skipped line 1: BAD
+4 inputs: 1 agreed, 0 waived, 3 disputed
+
+Disputed on 3 inputs: the likely outlier is port
+  smallest: "R&D" (position 0)
+  2 votes: legacy = "R&amp;D", rewrite = "R&amp;D"
+  1 vote: port = "R&ampD"
+
+1 disputed group: 2 findings
+
+Disputed on 3 inputs: the likely outlier is port
+  finding: "&" (positions 0, 3)
+    2 votes: legacy = "&amp;", rewrite = "&amp;"
+    1 vote: port = "&amp"
+  finding: "]]>" (position 2)
+    2 votes: legacy = "]]&gt;", rewrite = "]]&gt;"
+    1 vote: port = "]]>"
+```
 
 ## What's proved and what's tested
 These are proved for any number of versions, relatives, camps, waivers and inputs, for calls that return:

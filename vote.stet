@@ -148,7 +148,8 @@ pub fn Poll.new<V: Key + Shown + Copy + Owned, I: Copy + Owned, O: Copy + Owned>
 }
 
 // Runs each version once, in the panel's order, and counts the input. If `run` fails, nothing is
-// counted, and the poll can still be used.
+// counted, and the poll can still be used. That input takes no position, so a caller who skips it
+// has to keep track of which input has each one.
 pub fn Poll.add<V: Key + Copy + Owned, I: Copy + Owned, O: Copy + Owned, E>(
   edit self,
   input: I,

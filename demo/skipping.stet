@@ -13,13 +13,21 @@ fn escape(version: Version, line: Text) -> Text {
   }
 }
 
-fn poll_and_cut(lines: [Text]) -> (Report<Version, Text, Text>, Findings<Version, Text, Text>) {
+fn poll_and_cut(
+  lines: [Text],
+  inputs_per_group: Int = 10,
+) -> (Report<Version, Text, Text>, Findings<Version, Text, Text>) {
   var poll = Poll<Version, Text, Text>.new(Panel.new(Version.all))
+
+  // A line that fails takes no position, so this has the index of the line at each position.
+  var indexes = List<Int>()
   for index, line in lines {
     _ = poll.add(line, escape, (a, b) => a == b, one => one.size) catch Unreadable(_) {
       Console.print("skipped line {index}: {line}")
       continue
     }
+
+    indexes.push(index)
   }
 
   report = poll.report()
@@ -29,8 +37,8 @@ fn poll_and_cut(lines: [Text]) -> (Report<Version, Text, Text>, Findings<Version
     same: (a, b) => a == b,
     size: line => line.size,
     propose: vote.text_removals,
-    fetch: position => lines[position],
-    inputs_per_group: 10,
+    fetch: position => lines[indexes[position]],
+    inputs_per_group: inputs_per_group,
     tries_per_input: 1000,
   )
 

@@ -19,7 +19,7 @@ table Line   | text: Str | cause: Str {
 }
 
 test "each dispute is cut to its own cause, whichever lines are skipped" (lines: List<Line>) {
-  (report, findings) = poll_and_cut(lines.map(line => Text(line.text)))
+  (report, findings) = poll_and_cut(lines.map(line => Text(line.text)), Int.max_value())
   var causes = List.filled(report.total, Text(""))
   for group in findings.groups {
     for finding in group.findings {
