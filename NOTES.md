@@ -18,6 +18,7 @@ None.
 12. A waiver matches by the same rule in cutting as in a comparison.
 13. Every sample waiver, in README.md and in the demos, checks the answers on both sides.
 14. An input that fails takes no position.
+15. Apart from their positions, the memory that cutting needs grows with the findings that it returns, and not with the inputs that it takes.
 
 ## Other rules
 - Groups are listed in the order that they were first seen, and positions count from 0.

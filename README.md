@@ -231,7 +231,9 @@ Each input that's taken is first run again, which isn't a try. If it no longer s
 
 The result has `groups`, each with its `camps`, `votes`, `verdict`, `findings`, the positions that were `not_reproduced` and the number `not_taken`. Cuts that end at equal inputs make one finding, so inputs need `==` for this step, and for no other. A finding has the `input`, its `size`, the `answers`, the `positions` that led to it, and `is_finished` if any of those cuts finished. Those with the most positions come first, and then those with the lowest. The result prints as above, or by `text_by`, and marks a finding that stopped at the limit.
 
-Cutting changes nothing in the report, and isn't a use of any waiver. If `run`, `fetch` or your iterator fails, so does `cut`, and you still have the report. Each cut is compared with its group's findings so far, which is only slow once those number tens of thousands.
+Cutting changes nothing in the report, and isn't a use of any waiver. If `run`, `fetch` or your iterator fails, so does `cut`, and you still have the report.
+
+Cutting works on one input at a time, and keeps only the findings and their positions. So 1,000 inputs of 1 MB that all end at the same 900 KB text take under 20 MB. Each cut is compared with its group's findings so far, which is only slow once those number tens of thousands.
 
 ## Skipping an input that fails
 Note where each input came from once `add` has succeeded, and fetch through those notes. This is demo/skipping.stet:
@@ -330,6 +332,6 @@ Here is where else the proofs stop:
 - If you have `cut`'s rules proved again for your own program, the prover may not finish when two different `covers` functions serve one type of waiver. One function with different arguments, as in `is_due_to(_, "\t")`, is fine.
 - Indexes and counts are checked at run time where they aren't proved.
 
-These are only tested too: the order of groups, camps, outliers and findings, that each version runs once on each input, that a refusal comes before anything runs, which mistake it names, the printed text, and this page's `is_due_to`, `is_due_to_tabs` and `unless_it_panics`.
+These are only tested too: the order of groups, camps, outliers and findings, that each version runs once on each input, that a refusal comes before anything runs, which mistake it names, the memory that cutting needs, the printed text, and this page's `is_due_to`, `is_due_to_tabs` and `unless_it_panics`.
 
 The tests compare whole reports and each input's status with a plain model, on panels of up to 33 versions, with waivers that leave versions out, and with a `same` that isn't transitive, symmetric or reflexive. They do the same for findings and the runs that led to them, on up to 9 versions. Others try about 70 versions, 300 waivers and a million inputs, and cut 100,000 characters or items.

@@ -78,29 +78,33 @@ pub fn cut_group<V: Key + Copy + Owned, I: Equal + Copy + Owned, O: Copy + Owned
 
   dispute = Dispute.new(group, waivers)
   taken = starting_with(group.smallest.position, group.positions, max_inputs)
-  var ended = List<Cut<V, I, O>>(), not_reproduced = List<Int>()
+  var findings = List<Finding<V, I, O>>(), not_reproduced = List<Int>()
+
+  // Only the proof lists every cut. The code keeps the findings alone, since the cuts may not fit
+  // in memory together.
+  spec var ended = List<Cut<V, I, O>>()
   for at, position in taken {
     invariant every cut in ended { cuts.shows(cut.example, group, waivers, run, same, size) }
     invariant every cut in ended {
       is_at_most(cut.example.size, cut.example.position, group, fetch, size)
     }
 
-    invariant ended.size + not_reproduced.size == at
+    invariant every finding in findings { finding.comes_from(ended) }
+    invariant total(findings) + not_reproduced.size == at
     invariant every other: Int {
-      ended.count(cut => cut.example.position == other) + not_reproduced.count_of(other)
-        == taken[..at].count_of(other)
+      times_found(findings, other) + not_reproduced.count_of(other) == taken[..at].count_of(other)
     }
 
     input = if position == group.smallest.position { group.smallest.input } else { fetch(position) }
     if dispute.cut(input, position, run, same, size, propose, max_tries) is some(cut) {
       prove cuts.shows(cut.example, group, waivers, run, same, size)
-      ended.push(cut)
+      spec ended = ended + [cut]
+      gather(edit findings, cut)
     } else {
       not_reproduced.push(position)
     }
   }
 
-  var findings = merge(ended)
   put_in_order(edit findings)
   not_reproduced.sort()
   CutGroup {
@@ -129,38 +133,32 @@ fn starting_with(first: Int, positions: [Int], count: Int) -> List<Int> {
   all
 }
 
-// Makes one finding of the cuts that ended at equal inputs.
-fn merge<V: Key + Copy + Owned, I: Equal + Copy + Owned, O: Copy + Owned>(
-  ended: [Cut<V, I, O>],
-) -> List<Finding<V, I, O>> {
-  claim total(result) == ended.size
+// Adds a cut to the finding for the input that it ended at, or else makes a new one.
+fn gather<V: Key + Copy + Owned, I: Equal + Copy + Owned, O: Copy + Owned>(
+  edit findings: List<Finding<V, I, O>>,
+  cut: Cut<V, I, O>,
+) {
+  claim total(findings) == total(old findings) + 1
   claim every position: Int {
-    times_found(result, position) == ended.count(cut => cut.example.position == position)
+    times_found(findings, position)
+      == times_found(old findings, position) + Int(position == cut.example.position)
   }
 
-  claim every finding in result { finding.comes_from(ended) }
-
-  var findings = List<Finding<V, I, O>>()
-  for done, cut in ended {
-    invariant total(findings) == done
-    invariant every other: Int {
-      times_found(findings, other) == ended[..done].count(one => one.example.position == other)
-    }
-
-    invariant every finding in findings { finding.comes_from(ended) }
-
-    Example { position, size, input, answers } = cut.example
-    found = Finding { input, size, answers, positions: [position], is_finished: cut.is_finished }
-    prove found.comes_from(ended)
-    if findings.find_where(finding => finding.input == input) is some(at) {
-      findings[at].absorb(found)
-      prove findings[at].comes_from(ended)
-    } else {
-      findings.push(found)
+  claim every ended: List<Cut<V, I, O>> {
+    if (any one in ended { identical(one, cut) })
+        and (old findings).all(finding => finding.comes_from(ended)) {
+      every finding in findings { finding.comes_from(ended) }
     }
   }
 
-  findings
+  // An input that was cut in place still has the room that it had, and a copy doesn't.
+  Example { position, size, input, answers } = copy cut.example
+  found = Finding { input, size, answers, positions: [position], is_finished: cut.is_finished }
+  if findings.find_where(finding => finding.input == input) is some(at) {
+    findings[at].absorb(found)
+  } else {
+    findings.push(found)
+  }
 }
 
 fn Finding.absorb(edit self, other: Finding<V, I, O>) {
