@@ -233,7 +233,16 @@ The result has `groups`, each with its `camps`, `votes`, `verdict`, `findings`, 
 
 Cutting changes nothing in the report, and isn't a use of any waiver. If `run`, `fetch` or your iterator fails, so does `cut`, and you still have the report.
 
-Cutting works on one input at a time, and keeps only the findings and their positions. So 1,000 inputs of 1 MB that all end at the same 900 KB text take under 20 MB. Each cut is compared with its group's findings so far, which is only slow once those number tens of thousands.
+Cutting works on one input at a time, and keeps only the findings and their positions. So 1,000 inputs of 1 MB that all end at the same 900 KB text take under 20 MB.
+
+**Many findings in one group can be slow to gather.** Inputs only need `==`, so each cut is compared with each of its group's findings so far. The time grows with the square of their number, times what one `==` costs, and that's most for long inputs that only differ near the end. A lower `inputs_per_group` bounds it. These were measured in an optimized build:
+
+| Findings in one group | Each is a list of | Time |
+|-|-|-|
+| 5,000 | 10,000 numbers, differing in the first | under 1 s |
+| 1,000 | 10,000 numbers, differing only in the last | 5 s |
+| 5,000 | 10,000 numbers, differing only in the last | over 2 minutes |
+| 100,000 | one number | 30 s |
 
 ## Skipping an input that fails
 Note where each input came from once `add` has succeeded, and fetch through those notes. This is demo/skipping.stet:
