@@ -74,7 +74,7 @@ demo/main.stet is a longer version, with a tie and an unused waiver.
 | `run` | Gives one version's answer for one input. It may use files or the network. If it fails, so does the comparison. |
 | `same` | Says whether two answers are equivalent. It has to hold both ways round for them to agree. |
 | `size` | Measures an input. A group's example is its smallest, or the first of those. |
-| `waivers` | Each has a `reason`, the `camps` that you accept, and a named function, `covers`, that sees the `input` and the `answers`. Make it check the answers on both sides, since it waives whatever it covers. Don't get the answer to expect by running a version on the same input, which would repeat its bug. A waiver is refused before anything runs if it names an unknown version, or keeps no two of those that it names apart. |
+| `waivers` | Each has a `reason`, the `camps` that you accept, and a named function, `covers`, that sees the `input` and the `answers`. Make it check the answers on both sides, since it waives whatever it covers. Don't get the answer to expect by running a version on the same input, which would repeat its bug. A waiver is refused before anything runs if it names an unknown version, or keeps no two of those that it names apart. Give each waiver a reason of its own, since `unused_waivers()` and the printed report name them by nothing else. |
 
 To put refusals or crashes to the vote, return them as answers, in an optional or a variant. Only do that for a version's own failures. A cancel, a deadline or a lost connection hits every version alike, so as an answer it would pass for agreement. For a panic, `run` can be `(version, line) => unless_it_panics(() => count_words(version, line))`:
 
@@ -116,8 +116,8 @@ fn agreed_count(line: Text) -> Int? {
   if count_words(:rewrite, line) == count { count } else { none }
 }
 
-// Legacy takes a tab for a letter, and the rewrite takes it for a space. The waiver's camps see to it
-// that port matches legacy, and that fast takes one side or the other.
+// Legacy takes a tab for a letter, and the rewrite takes it for a space. The waiver's camps see to
+// it that port matches legacy, and that fast takes one side or the other.
 fn is_due_to_tabs(example: Example<Version, Text, Int>) -> Bool {
   example.answers[:legacy] == agreed_count(example.input.replace("\t", "x"))
     and example.answers[:rewrite] == agreed_count(example.input.replace("\t", " "))
@@ -222,8 +222,8 @@ Disputed on 4 inputs: the likely outlier is port
 | `propose` | Gives an iterator over simpler inputs, in the order to try them. `vote.text_removals` and `vote.list_removals` remove one stretch at a time, longer ones first, down to each single character or item. A character is a Unicode code point. They never split one, but may part a combining accent from its letter. They build each proposal only when it's needed. For a few of your own, write `n => vote.in_order([n / 2, n - 1])`. |
 | `fetch` | Gives the input that was at a position. In a poll, positions only count the inputs that didn't fail. A group's example is cut from the report's own copy, and isn't fetched. |
 | `inputs_per_group` | How many inputs to take from each disputed group: its example, and then the others by position. Fewer than one is refused. Waived groups aren't cut. |
-| `tries_per_input` | How many proposals may be run for each of them. Fewer than zero is refused. |
-| `waivers` | The comparison's, if it had any. They're refused unless they have the report's reasons, in the same order. So is one that keeps no two versions apart or, if there's a dispute to cut, names an unknown version. |
+| `tries_per_input` | How many proposals may be run for each of them. Fewer than zero is refused. This doesn't bound the time spent on proposals that aren't smaller, which are built and measured but aren't tries. So with the ready-made proposals, have `size` measure length. |
+| `waivers` | The comparison's, if it had any. They're refused unless they have the report's reasons, in the same order. So is one that keeps no two versions apart or, if there's a dispute to cut, names an unknown version. Cutting knows waivers by their reasons alone, so it won't notice one that has the same reason but other camps or another `covers`, and goes by the one that you give it. |
 
 An input *shows the dispute* if its answers split exactly as the group's do, and no waiver matches it, by the same rule as in a comparison. A waiver sees a proposal's own size and answers, and the position of the input that it came from.
 
@@ -341,6 +341,6 @@ Here is where else the proofs stop:
 - If you have `cut`'s rules proved again for your own program, the prover may not finish when two different `covers` functions serve one type of waiver. One function with different arguments, as in `is_due_to(_, "\t")`, is fine.
 - Indexes and counts are checked at run time where they aren't proved.
 
-These are only tested too: the order of groups, camps, outliers and findings, that each version runs once on each input, that a refusal comes before anything runs, which mistake it names, the memory that cutting needs, the printed text, and this page's `is_due_to`, `is_due_to_tabs` and `unless_it_panics`.
+These are only tested too: the order of groups, camps, outliers and findings, that each version runs once on each input, that a refusal comes before anything runs, which mistake it names, the memory that cutting needs, the printed text, and this page's `is_due_to`, `is_due_to_tabs`, `unless_it_panics` and `poll_and_cut`.
 
 The tests compare whole reports and each input's status with a plain model, on panels of up to 33 versions, with waivers that leave versions out, and with a `same` that isn't transitive, symmetric or reflexive. They do the same for findings and the runs that led to them, on up to 9 versions. Others try about 70 versions, 300 waivers and a million inputs, and cut 100,000 characters or items.
