@@ -1,5 +1,6 @@
 import vote { Panel, Poll }
-import ./rows { Version, answer, compare, strangers, with_relatives }
+import ./helpers { Version, strangers, with_relatives }
+import ./rows { answer, compare }
 
 test "inputs are grouped by who sided with whom, whatever the answers were" {
   report = compare(strangers(), ["aab", "ccc", "aba", "zzy", "abc"])

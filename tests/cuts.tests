@@ -1,6 +1,9 @@
 import vote { CutError, CutGroup, Example, Finding, Poll }
-import ./numbers { compare, cut, port_differs_from_7, port_waiver, simpler, two_disputes }
-import ./rows { Version, strangers }
+import ./helpers { Version, strangers }
+import ./numbers {
+  NumberWaiver, compare, cut, is_below, known, never_run, port_differs_from_7, simpler,
+  two_disputes,
+}
 
 // Each finding's input and positions, and whether it's finished.
 fn found<I: Copy + Owned, O: Copy + Owned>(
@@ -54,8 +57,9 @@ test "a proposal is only run if it's smaller, and then once by each version" {
   answers = Map<Version, Int>.of_pairs([(:legacy, 7), (:port, -7), (:rewrite, 7)])
   expect result.groups[0].findings
     == [Finding { input: 7, size: 7, answers, positions: [0], is_finished: true }]
-  expect calls
-    == [40, 20, 10, 5, 9, 4, 8, 4, 7, 3, 6].flat_map(n => Version.all.map(version => (version, n)))
+  expect calls == [40, 20, 10, 5, 9, 4, 8, 4, 7, 3, 6].flat_map(
+    n => strangers().versions.map(version => (version, n))
+  )
 }
 
 test "a cut stops at the limit if it needs another try" {
@@ -64,11 +68,13 @@ test "a cut stops at the limit if it needs another try" {
   expect found(result.groups[0]) == [(expected, [0], false)]
 }
 
-fn is_below_12(example: Example<Version, Int, Int>) -> Bool { example.input < 12 }
+fn port_waiver(take covers: fn(Example<Version, Int, Int>) -> Bool) -> NumberWaiver {
+  NumberWaiver { ..known(), camps: [[:port], [:rewrite, :legacy]], covers }
+}
 
 test "a cut stays clear of what's waived, and doesn't use the waiver" {
   inputs = [40, 8].first_items(each(1, 2))
-  waivers = [port_waiver(is_below_12)]
+  waivers = [port_waiver(is_below(_, 12))]
   report = compare(inputs, port_differs_from_7, waivers)
   expect cut(report, inputs, port_differs_from_7, waivers).groups.map(found) == [[(12, [0], true)]]
   expect report.waivers[0].match_count == inputs.size - 1
@@ -126,7 +132,7 @@ test "a failure to fetch fails the step, and the example needs no fetching" {
 
 test "bad limits and the wrong waivers are refused before anything runs" {
   inputs = [40].first_items(each(0, 1))
-  waiver = port_waiver(is_below_12)
+  waiver = port_waiver(is_below(_, 12))
   report = compare(inputs, port_differs_from_7, [waiver])
   expect cut(report, inputs, never_run, [waiver], count: each(0, -1)) fails :too_few_inputs
   expect cut(report, inputs, never_run, [waiver], tries: -1) fails :negative_tries
@@ -135,8 +141,6 @@ test "bad limits and the wrong waivers are refused before anything runs" {
     vote.Waiver { ..waiver, reason: "new" },
   ]) fails :different_waivers
 }
-
-fn never_run(_version: Version, _n: Int) -> Int { panic("it was run") }
 
 // Input 0 may be cut to 20 and input 1 to 10, going by each proposal's own size and answers.
 fn is_below_its_floor(example: Example<Version, Int, Int>) -> Bool {

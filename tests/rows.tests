@@ -1,20 +1,12 @@
-// A panel for tests, whose inputs spell out what each version answers.
+// A comparison for tests, whose inputs spell out what each version answers.
 
 import vote { Panel, Report, Waiver }
+import ./helpers { Version }
 
-pub type Version = legacy | port | rewrite
 pub type RowWaiver = Waiver<Version, Text, u8>
 
 // In the input "aab...", legacy and port answer 'a', and rewrite answers 'b'.
 pub fn answer(version: Version, row: Text) -> u8 { row[Int(version)] }
-
-pub fn strangers() -> Panel<Version> {
-  Panel.new(Version.all) catch _ { panic("it's valid") }
-}
-
-pub fn with_relatives() -> Panel<Version> {
-  Panel.new(Version.all, related: [[:legacy, :port]]) catch _ { panic("it's valid") }
-}
 
 pub fn compare(
   panel: Panel<Version>,

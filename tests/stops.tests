@@ -4,7 +4,8 @@ import runtime
 import sim
 import tasks
 import vote { Report }
-import ./rows { Version, answer, strangers }
+import ./helpers { Version, strangers }
+import ./rows { answer }
 
 // README.md gives this way to compare versions that may panic.
 fn unless_it_panics<O: Copy + Owned>(work: concurrent fn() -> O) -> O? {

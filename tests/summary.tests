@@ -1,12 +1,11 @@
-import vote { Example, Panel }
+import vote { Panel }
+import ./helpers { is_anything, strangers, with_relatives }
 import ./numbers { port_differs_from_7, two_disputes }
-import ./rows { RowWaiver, Version, answer, compare, strangers, with_relatives }
+import ./rows { RowWaiver, answer, compare }
 
 test "a run with no differences takes one line" {
   expect "{compare(strangers(), ["aaa"])}" == "1 input: 1 agreed, 0 waived, 0 disputed"
 }
-
-fn is_anything(_example: Example<Version, Text, u8>) -> Bool { true }
 
 test "the heading writes all four counts alike" {
   rows =

@@ -1,5 +1,6 @@
 import vote { Example, Panel, Poll, Waiver, WaiverError }
-import ./rows { RowWaiver, Version, answer, compare, strangers }
+import ./helpers { Version, strangers, uses_of }
+import ./rows { RowWaiver, answer, compare }
 
 fn ends_with(example: Example<Version, Text, u8>, suffix: Str) -> Bool {
   example.input.ends_with(suffix)
@@ -39,7 +40,7 @@ test "a waiver is unused once its difference is gone, or if there are no inputs"
 test "an input that two waivers match is counted once, and uses both" {
   report = compare(strangers(), ["aab?!", "aab!"], [quirk("!"), quirk("?!")])
   expect report.waived == 2 and report.unused_waivers().is_empty()
-  expect report.waivers.map(waiver => waiver.match_count) == [2, 1]
+  expect uses_of(report) == [2, 1]
 }
 
 fn rewrite_answers_b(example: Example<Version, Text, u8>) -> Bool {
