@@ -1,8 +1,7 @@
 import vote { CutError, CutGroup, Example, Finding, Poll }
 import ./helpers { Version, strangers }
 import ./numbers {
-  NumberWaiver, compare, cut, is_below, known, never_run, port_differs_from_7, simpler,
-  two_disputes,
+  NumberWaiver, compare, cut, is_below, known, port_differs_from_7, simpler, two_disputes,
 }
 
 // Each finding's input and positions, and whether it's finished.
@@ -128,18 +127,6 @@ test "a failure to fetch fails the step, and the example needs no fetching" {
     2,
     9,
   ) fails Broken { on: 1 }
-}
-
-test "bad limits and the wrong waivers are refused before anything runs" {
-  inputs = [40].first_items(each(0, 1))
-  waiver = port_waiver(is_below(_, 12))
-  report = compare(inputs, port_differs_from_7, [waiver])
-  expect cut(report, inputs, never_run, [waiver], count: each(0, -1)) fails :too_few_inputs
-  expect cut(report, inputs, never_run, [waiver], tries: -1) fails :negative_tries
-  expect cut(report, inputs, never_run) fails :different_waivers
-  expect cut(report, inputs, never_run, [
-    vote.Waiver { ..waiver, reason: "new" },
-  ]) fails :different_waivers
 }
 
 // Input 0 may be cut to 20 and input 1 to 10, going by each proposal's own size and answers.

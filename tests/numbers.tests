@@ -10,6 +10,10 @@ pub fn port_differs_from_7(version: Version, n: Int) -> Int {
   if version == :port and n >= 7 { -n } else { n }
 }
 
+pub fn rewrite_differs_from_7(version: Version, n: Int) -> Int {
+  Int(version == :rewrite and n >= 7)
+}
+
 // The port differs from 12 up, and all three differ from 7 to 11.
 pub fn two_disputes(version: Version, n: Int) -> Int {
   if 7 <= n <= 11 { n + Int(version) } else { port_differs_from_7(version, n) }

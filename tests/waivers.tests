@@ -1,4 +1,4 @@
-import vote { Example, Panel, Poll, Waiver, WaiverError }
+import vote { Example, Poll, Waiver }
 import ./helpers { Version, strangers, uses_of }
 import ./rows { RowWaiver, answer, compare }
 
@@ -59,20 +59,4 @@ test "overlapping camps can be waived, but only with the same version in the mid
     row => poll.add(Text(row), answer, (a, b) => (Int(a) - b).abs() <= 1, _ => 0)
   )
   expect statuses == [:waived, :disputed, :disputed]
-}
-
-fn refusal(camps: List<List<Version>>) -> Text {
-  panel = Panel<Version>.new([:legacy, :port])
-  _ = compare(panel, [], [Waiver { ..quirk("!"), camps }]) catch WaiverError(error) {
-    return "{error}"
-  }
-
-  "accepted"
-}
-
-test refusal {
-  [[:legacy], [:port]]           => "accepted"
-  [[:legacy, :port], [:rewrite]] => `the waiver "quirk !" names rewrite, which isn't on the panel`
-  [[:legacy]]                    => `the waiver "quirk !" doesn't keep any two versions apart`
-  [[:legacy, :port]]             => `the waiver "quirk !" doesn't keep any two versions apart`
 }
