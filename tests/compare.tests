@@ -1,5 +1,6 @@
 import vote { Panel, Poll }
 import ./helpers { Version, strangers, with_relatives }
+import ./numbers
 import ./rows { answer, compare }
 
 test "inputs are grouped by who sided with whom, whatever the answers were" {
@@ -16,6 +17,15 @@ test "relatives can't outvote the rewrite" {
   report = compare(with_relatives(), ["aab", "aba", "abc"])
   expect report.disputes.map(group => group.verdict) == [:tie, :outliers([:port]), :unconfirmed]
   expect report.disputes[0].votes == [1, 1]
+}
+
+test "divided families can get the majority blamed" {
+  panel = Panel<Int>.new([1, 2, 3, 4, 5, 6, 7], related: [[1, 2], [3, 4], [5, 6]])
+  answers = [0, 1, 0, 2, 0, 3, 1]
+  report = vote.compare(panel, [0], (version, _) => answers[version - 1], (a, b) => a == b, n => n)
+  group = report.disputes[0]
+  expect group.camps == [[1, 3, 5], [2, 7], [4], [6]] and group.votes == [0, 1, 0, 0]
+  expect group.verdict == :outliers([1, 3, 4, 5, 6])
 }
 
 test "a group's example is its smallest input, and the first of those" {
@@ -44,6 +54,16 @@ test "the caller's test decides what's equivalent" {
   expect report.disputes.map(group => group.verdict) == [:overlap, :outliers([:rewrite])]
   expect report.disputes[0].camps == [[:legacy, :port], [:port, :rewrite]]
   expect report.disputes[0].votes.is_empty()
+}
+
+test "near misses let a wild answer off" {
+  answers = [10, 11, 12, 5000]
+  report =
+    numbers.compare([0], (version, _) => answers[Int(version)], [], strangers(4), tolerance: 1)
+  group = report.disputes[0]
+  expect group.verdict == :overlap and group.votes.is_empty()
+  expect group.camps == [[:legacy, :port], [:port, :rewrite], [:fast]]
+  expect "{report}".ends_with("\n  camp: fast = 5000")
 }
 
 test "a match that only holds one way round isn't agreement" {

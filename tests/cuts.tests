@@ -1,7 +1,8 @@
 import vote { CutError, CutGroup, Example, Finding, Poll }
 import ./helpers { Version, strangers }
 import ./numbers {
-  NumberWaiver, compare, cut, is_below, known, port_differs_from_7, simpler, two_disputes,
+  NumberWaiver, compare, cut, is_below, known, port_differs_from_7, rewrite_differs_from_7, simpler,
+  two_disputes,
 }
 
 // Each finding's input and positions, and whether it's finished.
@@ -77,6 +78,21 @@ test "a cut stays clear of what's waived, and doesn't use the waiver" {
   report = compare(inputs, port_differs_from_7, waivers)
   expect cut(report, inputs, port_differs_from_7, waivers).groups.map(found) == [[(12, [0], true)]]
   expect report.waivers[0].match_count == inputs.size - 1
+}
+
+test "cutting goes by the waiver that it's given, so long as it has the report's reason" {
+  report = compare([40], rewrite_differs_from_7, [known()])
+  expect cut(report, [40], rewrite_differs_from_7, [known()], count: 1).groups.map(found)
+    == [[(10, [0], true)]]
+
+  other_camps = NumberWaiver { ..known(), camps: [[:legacy], [:port]] }
+  expect cut(report, [40], rewrite_differs_from_7, [other_camps], count: 1).groups.map(found)
+    == [[(7, [0], true)]]
+
+  wider = NumberWaiver { ..known(), covers: is_below(_, 50) }
+  result = cut(report, [40], rewrite_differs_from_7, [wider], count: 1)
+  expect result.groups[0].not_reproduced == [0]
+  expect "{result}".lines()[0] == "1 disputed group: 0 findings"
 }
 
 test "a cut keeps its own group's split, whatever the verdict" {

@@ -1,5 +1,6 @@
 import vote { Example, Poll, Waiver }
 import ./helpers { Version, strangers, uses_of }
+import ./numbers { NumberWaiver, known, rewrite_differs_from_7 }
 import ./rows { RowWaiver, answer, compare }
 
 fn ends_with(example: Example<Version, Text, u8>, suffix: Str) -> Bool {
@@ -43,6 +44,14 @@ test "an input that two waivers match is counted once, and uses both" {
   expect uses_of(report) == [2, 1]
 }
 
+test "two waivers with one reason are counted apart" {
+  other_camps = NumberWaiver { ..known(), camps: [[:legacy], [:port]] }
+  report = numbers.compare([8, 8], rewrite_differs_from_7, [known(), other_camps])
+  expect report.waived == 2 and report.accepted.map(group => group.smallest.position) == [0]
+  expect "{report}".ends_with("\nWaiver used on 2 inputs: known\nUnused waiver: known")
+  expect report.unused_waivers() == ["known"]
+}
+
 fn rewrite_answers_b(example: Example<Version, Text, u8>) -> Bool {
   example.answers[:rewrite] == 'b'
 }
@@ -59,4 +68,23 @@ test "overlapping camps can be waived, but only with the same version in the mid
     row => poll.add(Text(row), answer, (a, b) => (Int(a) - b).abs() <= 1, _ => 0)
   )
   expect statuses == [:waived, :disputed, :disputed]
+}
+
+data Broken {}
+
+fn rewrite_fails(version: Version, n: Int) -> Int {
+  if version == :rewrite { fail Broken {} }
+  rewrite_differs_from_7(version, n)
+}
+
+test "an input that fails takes no position, and isn't a use of the waiver that covers it" {
+  var poll = Poll.new(strangers(), [known()])
+  expect poll.add(8, rewrite_fails, (a, b) => a == b, n => n) fails Broken {}
+  expect poll.add(40, rewrite_differs_from_7, (a, b) => a == b, n => n) == :disputed
+  expect poll.add(8, rewrite_differs_from_7, (a, b) => a == b, n => n) == :waived
+
+  report = poll.report()
+  expect report.total == 2 and uses_of(report) == [1]
+  expect (report.disputes + report.accepted).map(group => (group.smallest.input, group.positions))
+    == [(40, [0]), (8, [1])]
 }
