@@ -1,7 +1,7 @@
 // Cuts one disputed input down, for as long as a simpler one shows the same dispute.
 
+import ./example { Example }
 import ./pattern { Pattern }
-import ./piles { Example }
 import ./report { Group }
 import ./split { Split }
 import ./waivers { Waiver }

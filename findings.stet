@@ -2,7 +2,7 @@
 
 import ./ballot { Verdict }
 import ./cuts { Cut, Dispute }
-import ./piles { Example }
+import ./example { Example }
 import ./report { Group }
 import ./summary
 import ./waivers { Waiver }

@@ -1,15 +1,7 @@
 // Gathers the inputs that split the same way, and keeps the smallest of each pile.
 
+import ./example { Example }
 import ./split { Split }
-
-// An input that the versions disagreed on. Its position counts from 0, in the order that the inputs
-// were given, and its size is by the caller's measure.
-pub data Example<V: Key + Copy + Owned, I: Copy + Owned, O: Copy + Owned> {
-  position: Int,
-  size: Int,
-  input: I,
-  answers: Map<V, O>,
-}
 
 pub data Pile<V: Key + Copy + Owned, I: Copy + Owned, O: Copy + Owned> {
   positions: List<Int>,

@@ -1,8 +1,9 @@
 // What a run found, in terms of the caller's own versions.
 
 import ./ballot { Verdict }
+import ./example { Example }
 import ./panel { Panel }
-import ./piles { Example, Pile, Piles }
+import ./piles { Pile, Piles }
 import ./split { Camp, Split }
 import ./summary
 

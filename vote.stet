@@ -6,6 +6,7 @@
 pub module
 
 import ./ballot
+import ./example as examples
 import ./findings
 import ./panel as panels
 import ./piles { Piles }
@@ -17,7 +18,10 @@ import ./waivers as waiving { Tracked }
 pub type Panel<V: Key + Copy + Owned> = panels.Panel<V>
 pub type PanelError = panels.PanelError
 pub type Verdict<V> = ballot.Verdict<V>
-pub type Example<V: Key + Copy + Owned, I: Copy + Owned, O: Copy + Owned> = piles.Example<V, I, O>
+
+pub type Example<V: Key + Copy + Owned, I: Copy + Owned, O: Copy + Owned> =
+  examples.Example<V, I, O>
+
 pub type Waiver<V: Key + Copy + Owned, I: Copy + Owned, O: Copy + Owned> = waiving.Waiver<V, I, O>
 pub type WaiverError = waiving.WaiverError
 pub type WaiverProblem = waiving.WaiverProblem

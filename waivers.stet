@@ -1,8 +1,8 @@
 // The differences that a team has accepted, and how often each one has turned up.
 
+import ./example { Example }
 import ./panel { Panel }
 import ./pattern { Pattern }
-import ./piles { Example }
 import ./split { Split }
 
 // Accepts an input if the versions that the camps name, in any order, split among themselves into
