@@ -8,3 +8,8 @@ pub data Example<V: Key + Copy + Owned, I: Copy + Owned, O: Copy + Owned> {
   input: I,
   answers: Map<V, O>,
 }
+
+// The example has the input at its position, and that input's size.
+internal spec fn Example.is_from(self, inputs: [I], measure: pure fn(I) -> Int) -> Bool {
+  0 <= @position < inputs.size and identical(@input, inputs[@position]) and @size == measure(@input)
+}
