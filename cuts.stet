@@ -23,8 +23,7 @@ pub data Cut<V: Key + Copy + Owned, I: Copy + Owned, O: Copy + Owned> {
 pub fn Dispute.new(group: Group<V, I, O>, waivers: [Waiver<V, I, O>]) -> Dispute<V, I, O> {
   claim result.stands_for(group, waivers)
 
-  // An example has an answer from each version, in the panel's order.
-  versions = group.smallest.answers.keys()
+  versions = group.versions()
   split = Split.by_camps(versions, group.camps)
   relevant = waivers.filter(waiver => Pattern.new(versions, waiver.camps).fits(split))
   Dispute { versions, split, waivers: relevant }

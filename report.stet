@@ -82,6 +82,10 @@ pub data Group<V: Key + Copy + Owned, I: Copy + Owned, O: Copy + Owned> {
   smallest: Example<V, I, O>,
 }
 
+// The panel's versions, in order. A report doesn't keep its panel, but a group's example has an
+// answer from each of them.
+internal fn Group.versions(self) -> List<V> { @smallest.answers.keys() }
+
 pub fn groups_of<V: Key + Copy + Owned, I: Copy + Owned, O: Copy + Owned>(
   panel: Panel<V>,
   piles: Piles<V, I, O>,

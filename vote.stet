@@ -6,6 +6,7 @@
 pub module
 
 import ./ballot
+import ./cut_refusals
 import ./example as examples
 import ./findings
 import ./panel as panels
@@ -39,6 +40,7 @@ pub type CutGroup<V: Key + Copy + Owned, I: Copy + Owned, O: Copy + Owned> =
 pub type Finding<V: Key + Copy + Owned, I: Copy + Owned, O: Copy + Owned> =
   findings.Finding<V, I, O>
 
+pub type CutError = cut_refusals.CutError
 pub type TextRemovals = proposals.TextRemovals
 pub type ListRemovals<T: Copy + Owned> = proposals.ListRemovals<T>
 pub type InOrder<I: Copy + Owned> = proposals.InOrder<I>
@@ -111,18 +113,6 @@ pub fn compare<V: Key + Shown + Copy + Owned, I: Copy + Owned, O: Copy + Owned, 
   poll.report()
 }
 
-pub type CutError = too_few_inputs | negative_tries | different_waivers
-
-CutError is Shown {
-  fn text(self) -> Text {
-    match self {
-      :too_few_inputs => "cutting has to take at least one input from each group"
-      :negative_tries => "an input can't have fewer than zero tries"
-      :different_waivers => "cutting needs the waivers that the comparison had, in the same order"
-    }
-  }
-}
-
 // Cuts a report's disputed inputs down to what causes each dispute. `run`, `same`, `size` and
 // `waivers` are the comparison's. `propose` gives the simpler inputs to try in place of one, and
 // `fetch` gives the input that was at a position.
@@ -143,7 +133,7 @@ pub fn cut<V: Key + Copy + Owned, I: Equal + Copy + Owned, O: Copy + Owned, P: I
     == (inputs_per_group < 1
       or tries_per_input < 0
       or waivers.map(waiver => waiver.reason) != report.waivers.map(waiver => waiver.reason)
-      or any waiver in waivers { is_refused_for(report, waiver.camps) })
+      or any waiver in waivers { cut_refusals.is_refused_for(report, waiver.camps) })
 
   claim if succeeds {
     result.groups.size == report.disputes.size and every at, group in report.disputes {
@@ -161,27 +151,7 @@ pub fn cut<V: Key + Copy + Owned, I: Equal + Copy + Owned, O: Copy + Owned, P: I
     }
   }
 
-  if inputs_per_group < 1 { fail CutError.too_few_inputs }
-  if tries_per_input < 0 { fail CutError.negative_tries }
-
-  // With a waiver left out, a cut could end at a difference that has already been accepted.
-  if waivers.map(waiver => waiver.reason) != report.waivers.map(waiver => waiver.reason) {
-    fail CutError.different_waivers
-  }
-
-  // The comparison can't have had a waiver that it would refuse. A report only has the panel's
-  // versions in its examples.
-  if not waivers.all(waiver => waiving.keeps_any_apart(waiver.camps)) {
-    fail CutError.different_waivers
-  }
-
-  if report.disputes.first() is some(group) {
-    versions = group.smallest.answers.keys()
-    if waivers.any(waiver => waiving.find_unknown(versions, waiver.camps) is not none) {
-      fail CutError.different_waivers
-    }
-  }
-
+  cut_refusals.check(report, waivers, inputs_per_group, tries_per_input)
   groups = report.disputes.map(group => {
     findings.cut_group(
       group, waivers, run, same, size, propose, fetch, inputs_per_group, tries_per_input,
@@ -201,13 +171,3 @@ pub fn list_removals<T: Copy + Owned>(items: List<T>) -> ListRemovals<T> { ListR
 
 // Proposes these inputs, for when there are few enough to build at once.
 pub fn in_order<I: Copy + Owned>(take inputs: List<I>) -> InOrder<I> { InOrder.new(inputs) }
-
-// The camps keep no two versions apart, or there's something to cut and they name an unknown one.
-spec fn is_refused_for<V: Key + Copy + Owned, I: Copy + Owned, O: Copy + Owned>(
-  report: Report<V, I, O>,
-  camps: [List<V>],
-) -> Bool {
-  not waiving.has_two_apart(camps)
-    or (report.disputes.size > 0
-      and not waiving.names_only(report.disputes[0].smallest.answers.keys(), camps))
-}

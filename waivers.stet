@@ -47,19 +47,33 @@ pub fn Tracked.new<V: Key + Shown + Copy + Owned, I: Copy + Owned, O: Copy + Own
     result.match_count == 0 and result.stands_for(old waiver, panel)
   }
 
-  if find_unknown(panel.versions, waiver.camps) is some(version) {
-    fail WaiverError { reason: waiver.reason, problem: :unknown_version("{version}") }
-  }
+  if find_flaw(waiver.camps, panel.versions) is some(flaw) {
+    problem: WaiverProblem = match flaw {
+      :unknown_version(version) => :unknown_version("{version}")
+      :no_difference => :no_difference
+    }
 
-  if not keeps_any_apart(waiver.camps) {
-    fail WaiverError { reason: waiver.reason, problem: :no_difference }
+    fail WaiverError { reason: waiver.reason, problem }
   }
 
   Tracked { pattern: Pattern.new(panel.versions, waiver.camps), waiver, match_count: 0 }
 }
 
+// A WaiverProblem with the version itself, since cutting doesn't need versions that can be printed.
+pub type Flaw<V> = unknown_version(V) | no_difference
+
+// What makes a waiver with these camps unfit, in comparing and in cutting. If the panel's versions
+// aren't given, none counts as unknown.
+pub fn find_flaw<V: Key + Copy + Owned>(camps: [List<V>], versions: [V]?) -> Flaw<V>? {
+  if versions is some(known) and find_unknown(known, camps) is some(version) {
+    return :unknown_version(version)
+  }
+
+  if keeps_any_apart(camps) { none } else { :no_difference }
+}
+
 // The first version that the camps name, and that isn't one of these.
-pub fn find_unknown<V: Key + Copy + Owned>(versions: [V], camps: [List<V>]) -> V? {
+fn find_unknown<V: Key + Copy + Owned>(versions: [V], camps: [List<V>]) -> V? {
   claim (result is none) == names_only(versions, camps)
 
   for camp in camps {
@@ -71,7 +85,7 @@ pub fn find_unknown<V: Key + Copy + Owned>(versions: [V], camps: [List<V>]) -> V
   none
 }
 
-pub fn keeps_any_apart<V: Key + Copy + Owned>(camps: [List<V>]) -> Bool {
+fn keeps_any_apart<V: Key + Copy + Owned>(camps: [List<V>]) -> Bool {
   claim result == has_two_apart(camps)
 
   not Split.by_camps(named_in(camps), camps).is_unanimous()
