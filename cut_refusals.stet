@@ -40,13 +40,3 @@ fn could_have_had<V: Key + Copy + Owned, I: Copy + Owned, O: Copy + Owned>(
   versions = report.disputes.first()?.versions()
   waivers.all(waiver => waiving.find_flaw(waiver.camps, versions) is none)
 }
-
-// The camps keep no two versions apart, or there's something to cut and they name an unknown one.
-pub spec fn is_refused_for<V: Key + Copy + Owned, I: Copy + Owned, O: Copy + Owned>(
-  report: Report<V, I, O>,
-  camps: [List<V>],
-) -> Bool {
-  not waiving.has_two_apart(camps)
-    or (report.disputes.size > 0
-      and not waiving.names_only(report.disputes[0].smallest.answers.keys(), camps))
-}

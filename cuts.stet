@@ -1,26 +1,116 @@
-// Cuts one disputed input down, for as long as a simpler one shows the same dispute.
+// Does the cutting. Each input that's taken from a group is cut down for as long as a simpler one
+// shows the same dispute, and the cuts that end at equal inputs are gathered into one finding.
 
+import ./cut_specs { position_count, times_found }
 import ./example { Example }
+import ./findings { CutGroup, Finding }
 import ./pattern { Pattern }
 import ./report { Group }
 import ./split { Split }
 import ./waivers { Waiver }
 
+// Cuts the group's example, and then its other inputs by position.
+pub fn cut_group<V: Key + Copy + Owned, I: Equal + Copy + Owned, O: Copy + Owned, P: Iterator of I, E>(
+  group: Group<V, I, O>,
+  waivers: [Waiver<V, I, O>],
+  run: fn(V, I) -> O fails E,
+  same: pure fn(O, O) -> Bool,
+  size: pure fn(I) -> Int,
+  propose: fn(I) -> P,
+  fetch: fn(Int) -> I fails E,
+  max_inputs: Int,
+  max_tries: Int,
+) -> CutGroup<V, I, O> fails E | P.Failure {
+  require max_inputs >= 1
+
+  claim if succeeds { cut_specs.accounts_for(result, group, max_inputs) }
+  claim if succeeds { cut_specs.is_judged_like(result, group) }
+
+  claim if succeeds {
+    every finding in result.findings {
+      cut_specs.finding_shows_dispute(finding, group, waivers, run, same, size)
+    }
+  }
+
+  claim if succeeds {
+    every finding in result.findings { cut_specs.is_no_larger(finding, group, fetch, size) }
+  }
+
+  dispute = Dispute.new(group, waivers)
+  taken = starting_with(group.smallest.position, group.positions, max_inputs)
+  var findings = List<Finding<V, I, O>>(), not_reproduced = List<Int>()
+
+  // Only the proof lists every cut. The code keeps the findings alone, since the cuts may not fit
+  // in memory together.
+  spec var ended = List<Cut<V, I, O>>()
+  for at, position in taken {
+    invariant every cut in ended {
+      cut_specs.shows(cut.example, group, waivers, run, same, size)
+    }
+
+    invariant every cut in ended {
+      cut_specs.is_at_most(cut.example.size, cut.example.position, group, fetch, size)
+    }
+
+    invariant every finding in findings { comes_from(finding, ended) }
+    invariant position_count(findings) + not_reproduced.size == at
+    invariant every other: Int {
+      times_found(findings, other) + not_reproduced.count_of(other) == taken[..at].count_of(other)
+    }
+
+    input = if position == group.smallest.position { group.smallest.input } else { fetch(position) }
+    if dispute.cut(input, position, run, same, size, propose, max_tries) is some(cut) {
+      prove cut_specs.shows(cut.example, group, waivers, run, same, size)
+      spec ended = ended + [cut]
+      gather(edit findings, cut)
+    } else {
+      not_reproduced.push(position)
+    }
+  }
+
+  put_in_order(edit findings)
+  not_reproduced.sort()
+  CutGroup {
+    camps: group.camps,
+    votes: group.votes,
+    verdict: group.verdict,
+    findings,
+    not_reproduced,
+    not_taken: group.positions.size - taken.size,
+  }
+}
+
+// At most `count` of the positions, with `first` moved to the front.
+fn starting_with(first: Int, positions: [Int], count: Int) -> List<Int> {
+  require count >= 1
+
+  claim if positions.count_of(first) == 1 {
+    result.size == min(count, positions.size)
+      and result.count_of(first) == 1
+      and every position: Int { result.count_of(position) <= positions.count_of(position) }
+  }
+
+  at = positions.find(first) else panic("a group lists its example")
+  var all = [first] + positions[..at] + positions[at + 1..]
+  all.truncate(count)
+  all
+}
+
 // What an input has to do to show a group's dispute: split this way, and pass none of these
 // waivers' tests.
-pub type Dispute<V: Key + Copy + Owned, I: Copy + Owned, O: Copy + Owned> {
+type Dispute<V: Key + Copy + Owned, I: Copy + Owned, O: Copy + Owned> {
   versions: List<V>,
   split: Split,
   waivers: List<Waiver<V, I, O>>,
 }
 
 // Where one input's cut ended. The example has the position of the input that it came from.
-pub data Cut<V: Key + Copy + Owned, I: Copy + Owned, O: Copy + Owned> {
+data Cut<V: Key + Copy + Owned, I: Copy + Owned, O: Copy + Owned> {
   example: Example<V, I, O>,
   is_finished: Bool,
 }
 
-pub fn Dispute.new(group: Group<V, I, O>, waivers: [Waiver<V, I, O>]) -> Dispute<V, I, O> {
+fn Dispute.new(group: Group<V, I, O>, waivers: [Waiver<V, I, O>]) -> Dispute<V, I, O> {
   claim result.stands_for(group, waivers)
 
   versions = group.versions()
@@ -30,7 +120,7 @@ pub fn Dispute.new(group: Group<V, I, O>, waivers: [Waiver<V, I, O>]) -> Dispute
 }
 
 // Returns none if the input no longer shows the dispute.
-pub fn Dispute.cut<V: Key + Copy + Owned, I: Copy + Owned, O: Copy + Owned, P: Iterator of I, E>(
+fn Dispute.cut<V: Key + Copy + Owned, I: Copy + Owned, O: Copy + Owned, P: Iterator of I, E>(
   self,
   take input: I,
   position: Int,
@@ -80,97 +170,74 @@ fn Dispute.shown_by<V: Key + Copy + Owned, I: Copy + Owned, O: Copy + Owned, E>(
   if @waivers.any(waiver => waiver.covers(example)) { none } else { example }
 }
 
-// The example's answers split exactly as the group's do, and no waiver matches it.
-pub spec fn shows<V: Key + Copy + Owned, I: Copy + Owned, O: Copy + Owned, E>(
-  example: Example<V, I, O>,
-  group: Group<V, I, O>,
-  waivers: [Waiver<V, I, O>],
-  run: fn(V, I) -> O fails E,
-  same: pure fn(O, O) -> Bool,
-  size: pure fn(I) -> Int,
-) -> Bool {
-  opaque
-  versions = group.smallest.answers.keys()
-  is_real(example, versions, run, size)
-    and splits_into(example, versions, group.camps, same)
-    and every waiver in waivers {
-      not (follows(example, versions, waiver.camps, same) and waiver.covers(example))
-    }
-}
+// Adds a cut to the finding for the input that it ended at, or else makes a new one.
+fn gather<V: Key + Copy + Owned, I: Equal + Copy + Owned, O: Copy + Owned>(
+  edit findings: List<Finding<V, I, O>>,
+  cut: Cut<V, I, O>,
+) {
+  claim position_count(findings) == position_count(old findings) + 1
+  claim every position: Int {
+    times_found(findings, position)
+      == times_found(old findings, position) + Int(position == cut.example.position)
+  }
 
-// The example has its input's size, and each version's answer for it.
-spec fn is_real<V: Key + Copy + Owned, I: Copy + Owned, O: Copy + Owned, E>(
-  example: Example<V, I, O>,
-  versions: [V],
-  run: fn(V, I) -> O fails E,
-  size: pure fn(I) -> Int,
-) -> Bool {
-  example.size == size(example.input) and every version in versions {
-    run(version, example.input) returns answer
-      and identical(example.answers.get(version), some(answer))
+  // Each finding still comes from the cuts that have ended. Only `cut_group`'s proof has a list of
+  // those, so it can't be an argument. This holds for every list, and so for that one.
+  claim every ended: List<Cut<V, I, O>> {
+    if (any one in ended { identical(one, cut) })
+        and (old findings).all(finding => comes_from(finding, ended)) {
+      every finding in findings { comes_from(finding, ended) }
+    }
+  }
+
+  // An input that was cut in place still has the room that it had, and a copy doesn't.
+  Example { position, size, input, answers } = copy cut.example
+  found = Finding { input, size, answers, positions: [position], is_finished: cut.is_finished }
+  if findings.find_where(finding => finding.input == input) is some(at) {
+    absorb(edit findings[at], found)
+  } else {
+    findings.push(found)
   }
 }
 
-spec fn splits_into<V: Key + Copy + Owned, I: Copy + Owned, O: Copy + Owned>(
-  example: Example<V, I, O>,
-  versions: [V],
-  camps: [List<V>],
-  same: pure fn(O, O) -> Bool,
-) -> Bool {
-  every a, one in versions {
-    every b, other in versions {
-      a == b
-        or agree(example, one, other, same)
-          == any camp in camps { camp.has(one) and camp.has(other) }
-    }
+fn absorb<V: Key + Copy + Owned, I: Copy + Owned, O: Copy + Owned>(
+  edit finding: Finding<V, I, O>,
+  other: Finding<V, I, O>,
+) {
+  finding.positions.extend(other.positions)
+  if other.is_finished { finding.is_finished = true }
+
+  // Equal inputs can differ in size, as 0 and -0 do when they're measured by their bits.
+  if other.size < finding.size {
+    finding = Finding { ..other, positions: finding.positions, is_finished: finding.is_finished }
   }
 }
 
-// The same, but only among the versions that the camps name. Each of the others sides with one of
-// those.
-spec fn follows<V: Key + Copy + Owned, I: Copy + Owned, O: Copy + Owned>(
-  example: Example<V, I, O>,
-  versions: [V],
-  camps: [List<V>],
-  same: pure fn(O, O) -> Bool,
-) -> Bool {
-  every a, one in versions {
-    if pattern.names(camps, one) {
-      every b, other in versions {
-        if a != b and pattern.names(camps, other) {
-          agree(example, one, other, same)
-            == any camp in camps { camp.has(one) and camp.has(other) }
-        }
-      }
-    } else {
-      any b, other in versions {
-        pattern.names(camps, other)
-          and agree(example, one, other, same)
-          and every c, third in versions {
-            c == a
-              or c == b
-              or agree(example, one, third, same) == agree(example, other, third, same)
-          }
-      }
+fn put_in_order<V: Key + Copy + Owned, I: Copy + Owned, O: Copy + Owned>(
+  edit findings: List<Finding<V, I, O>>,
+) {
+  claim position_count(findings) == position_count(old findings)
+  claim every position: Int {
+    times_found(findings, position) == times_found(old findings, position)
+  }
+
+  // Sorting doesn't change which cuts a finding comes from. As in `gather`, this is claimed for
+  // every list because only `cut_group`'s proof has the real one.
+  claim every ended: List<Cut<V, I, O>> {
+    if (old findings).all(finding => comes_from(finding, ended)) {
+      every finding in findings { comes_from(finding, ended) }
     }
   }
+
+  for edit finding in findings { finding.positions.sort() }
+  findings.sort_by(finding => (-finding.positions.size, finding.positions[0]))
 }
 
-spec fn agree<V: Key + Copy + Owned, I: Copy + Owned, O: Copy + Owned>(
-  example: Example<V, I, O>,
-  one: V,
-  other: V,
-  same: pure fn(O, O) -> Bool,
-) -> Bool {
-  example.answers.get(one) is some(x)
-    and example.answers.get(other) is some(y)
-    and same(x, y)
-    and same(y, x)
-}
+// These definitions link the steps above. Those for what cutting promises are in cut_specs.stet.
 
 // The dispute has the group's split, every waiver for that split, and no other.
-pub spec fn Dispute.stands_for(self, group: Group<V, I, O>, waivers: [Waiver<V, I, O>]) -> Bool {
-  @versions == group.smallest.answers.keys()
+spec fn Dispute.stands_for(self, group: Group<V, I, O>, waivers: [Waiver<V, I, O>]) -> Bool {
+  @versions == cut_specs.voters(group)
     and @split.is_named_by(@versions, group.camps)
     and (every kept in @waivers { pattern.follows(@split, @versions, kept.camps) })
     and every waiver in waivers {
@@ -180,7 +247,7 @@ pub spec fn Dispute.stands_for(self, group: Group<V, I, O>, waivers: [Waiver<V, 
     }
 }
 
-pub spec fn Dispute.is_shown_by<V: Key + Copy + Owned, I: Copy + Owned, O: Copy + Owned, E>(
+spec fn Dispute.is_shown_by<V: Key + Copy + Owned, I: Copy + Owned, O: Copy + Owned, E>(
   self,
   example: Example<V, I, O>,
   run: fn(V, I) -> O fails E,
@@ -188,12 +255,28 @@ pub spec fn Dispute.is_shown_by<V: Key + Copy + Owned, I: Copy + Owned, O: Copy 
   size: pure fn(I) -> Int,
 ) -> Bool {
   opaque
-  is_real(example, @versions, run, size)
+  cut_specs.is_real(example, @versions, run, size)
     and @split.size() == @versions.size
     and (every a, one in @versions {
       every b, other in @versions {
-        @split.agree(a, b) == (a == b or agree(example, one, other, same))
+        @split.agree(a, b) == (a == b or cut_specs.agree(example, one, other, same))
       }
     })
     and every waiver in @waivers { not waiver.covers(example) }
+}
+
+// The finding is where one of its positions' cuts ended, and none of the others ended lower.
+spec fn comes_from<V: Key + Copy + Owned, I: Copy + Owned, O: Copy + Owned>(
+  finding: Finding<V, I, O>,
+  ended: [Cut<V, I, O>],
+) -> Bool {
+  (any cut in ended {
+    finding.positions.has(cut.example.position)
+      and identical(cut.example, cut_specs.example_at(finding, cut.example.position))
+  })
+    and every position in finding.positions {
+      any cut in ended {
+        cut.example.position == position and finding.size <= cut.example.size
+      }
+    }
 }

@@ -7,6 +7,8 @@ pub module
 
 import ./ballot
 import ./cut_refusals
+import ./cut_specs
+import ./cuts
 import ./example as examples
 import ./findings
 import ./panel as panels
@@ -133,12 +135,12 @@ pub fn cut<V: Key + Copy + Owned, I: Equal + Copy + Owned, O: Copy + Owned, P: I
     == (inputs_per_group < 1
       or tries_per_input < 0
       or waivers.map(waiver => waiver.reason) != report.waivers.map(waiver => waiver.reason)
-      or any waiver in waivers { cut_refusals.is_refused_for(report, waiver.camps) })
+      or any waiver in waivers { cut_specs.is_refused_for(report, waiver.camps) })
 
   claim if succeeds {
     result.groups.size == report.disputes.size and every at, group in report.disputes {
-      result.groups[at].accounts_for(group, inputs_per_group)
-        and result.groups[at].is_judged_like(group)
+      cut_specs.accounts_for(result.groups[at], group, inputs_per_group)
+        and cut_specs.is_judged_like(result.groups[at], group)
     }
   }
 
@@ -146,14 +148,15 @@ pub fn cut<V: Key + Copy + Owned, I: Equal + Copy + Owned, O: Copy + Owned, P: I
   claim if succeeds {
     every at, group in report.disputes {
       every finding in result.groups[at].findings {
-        finding.shows(group, waivers, run, same, size) and finding.is_no_larger(group, fetch, size)
+        cut_specs.finding_shows_dispute(finding, group, waivers, run, same, size)
+          and cut_specs.is_no_larger(finding, group, fetch, size)
       }
     }
   }
 
   cut_refusals.check(report, waivers, inputs_per_group, tries_per_input)
   groups = report.disputes.map(group => {
-    findings.cut_group(
+    cuts.cut_group(
       group, waivers, run, same, size, propose, fetch, inputs_per_group, tries_per_input,
     )
   })
