@@ -79,10 +79,13 @@ pub spec fn is_no_larger<V: Key + Copy + Owned, I: Copy + Owned, O: Copy + Owned
   fetch: fn(Int) -> I fails E,
   size: pure fn(I) -> Int,
 ) -> Bool {
-  every position in finding.positions { is_at_most(finding.size, position, group, fetch, size) }
+  every position in finding.positions {
+    is_within_size_at(finding.size, position, group, fetch, size)
+  }
 }
 
-pub spec fn is_at_most<V: Key + Copy + Owned, I: Copy + Owned, O: Copy + Owned, E>(
+// What was found is no larger than the input at this position.
+pub spec fn is_within_size_at<V: Key + Copy + Owned, I: Copy + Owned, O: Copy + Owned, E>(
   found_size: Int,
   position: Int,
   group: Group<V, I, O>,
@@ -103,7 +106,7 @@ pub spec fn finding_shows_dispute<V: Key + Copy + Owned, I: Copy + Owned, O: Cop
   size: pure fn(I) -> Int,
 ) -> Bool {
   any position in finding.positions {
-    shows(example_at(finding, position), group, waivers, run, same, size)
+    example_shows_dispute(example_at(finding, position), group, waivers, run, same, size)
   }
 }
 
@@ -116,7 +119,7 @@ pub spec fn example_at<V: Key + Copy + Owned, I: Copy + Owned, O: Copy + Owned>(
 }
 
 // The example's answers split exactly as the group's do, and no waiver matches it.
-pub spec fn shows<V: Key + Copy + Owned, I: Copy + Owned, O: Copy + Owned, E>(
+pub spec fn example_shows_dispute<V: Key + Copy + Owned, I: Copy + Owned, O: Copy + Owned, E>(
   example: Example<V, I, O>,
   group: Group<V, I, O>,
   waivers: [Waiver<V, I, O>],
@@ -127,9 +130,9 @@ pub spec fn shows<V: Key + Copy + Owned, I: Copy + Owned, O: Copy + Owned, E>(
   opaque
   versions = voters(group)
   is_real(example, versions, run, size)
-    and splits_into(example, versions, group.camps, same)
+    and answers_split_into(example, versions, group.camps, same)
     and every waiver in waivers {
-      not (follows(example, versions, waiver.camps, same) and waiver.covers(example))
+      not (answers_fit(example, versions, waiver.camps, same) and waiver.covers(example))
     }
 }
 
@@ -146,7 +149,8 @@ pub spec fn is_real<V: Key + Copy + Owned, I: Copy + Owned, O: Copy + Owned, E>(
   }
 }
 
-spec fn splits_into<V: Key + Copy + Owned, I: Copy + Owned, O: Copy + Owned>(
+// Two versions' answers match exactly when one of the camps names them both.
+spec fn answers_split_into<V: Key + Copy + Owned, I: Copy + Owned, O: Copy + Owned>(
   example: Example<V, I, O>,
   versions: [V],
   camps: [List<V>],
@@ -155,15 +159,15 @@ spec fn splits_into<V: Key + Copy + Owned, I: Copy + Owned, O: Copy + Owned>(
   every a, one in versions {
     every b, other in versions {
       a == b
-        or agree(example, one, other, same)
+        or answers_match(example, one, other, same)
           == any camp in camps { camp.has(one) and camp.has(other) }
     }
   }
 }
 
-// The same, but only among the versions that the camps name. Each of the others sides with one of
-// those.
-spec fn follows<V: Key + Copy + Owned, I: Copy + Owned, O: Copy + Owned>(
+// The answers fit a waiver's camps. Two versions that those name match exactly when they share one,
+// and each version that's left out sides with one that's named.
+spec fn answers_fit<V: Key + Copy + Owned, I: Copy + Owned, O: Copy + Owned>(
   example: Example<V, I, O>,
   versions: [V],
   camps: [List<V>],
@@ -173,25 +177,27 @@ spec fn follows<V: Key + Copy + Owned, I: Copy + Owned, O: Copy + Owned>(
     if pattern.names(camps, one) {
       every b, other in versions {
         if a != b and pattern.names(camps, other) {
-          agree(example, one, other, same)
+          answers_match(example, one, other, same)
             == any camp in camps { camp.has(one) and camp.has(other) }
         }
       }
     } else {
       any b, other in versions {
         pattern.names(camps, other)
-          and agree(example, one, other, same)
+          and answers_match(example, one, other, same)
           and every c, third in versions {
             c == a
               or c == b
-              or agree(example, one, third, same) == agree(example, other, third, same)
+              or answers_match(example, one, third, same)
+                == answers_match(example, other, third, same)
           }
       }
     }
   }
 }
 
-pub spec fn agree<V: Key + Copy + Owned, I: Copy + Owned, O: Copy + Owned>(
+// The two versions' answers are equivalent, both ways round.
+pub spec fn answers_match<V: Key + Copy + Owned, I: Copy + Owned, O: Copy + Owned>(
   example: Example<V, I, O>,
   one: V,
   other: V,

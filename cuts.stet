@@ -45,11 +45,11 @@ pub fn cut_group<V: Key + Copy + Owned, I: Equal + Copy + Owned, O: Copy + Owned
   spec var ended = List<Cut<V, I, O>>()
   for at, position in taken {
     invariant every cut in ended {
-      cut_specs.shows(cut.example, group, waivers, run, same, size)
+      cut_specs.example_shows_dispute(cut.example, group, waivers, run, same, size)
     }
 
     invariant every cut in ended {
-      cut_specs.is_at_most(cut.example.size, cut.example.position, group, fetch, size)
+      cut_specs.is_within_size_at(cut.example.size, cut.example.position, group, fetch, size)
     }
 
     invariant every finding in findings { comes_from(finding, ended) }
@@ -60,7 +60,7 @@ pub fn cut_group<V: Key + Copy + Owned, I: Equal + Copy + Owned, O: Copy + Owned
 
     input = if position == group.smallest.position { group.smallest.input } else { fetch(position) }
     if dispute.cut(input, position, run, same, size, propose, max_tries) is some(cut) {
-      prove cut_specs.shows(cut.example, group, waivers, run, same, size)
+      prove cut_specs.example_shows_dispute(cut.example, group, waivers, run, same, size)
       spec ended = ended + [cut]
       gather(edit findings, cut)
     } else {
@@ -131,18 +131,18 @@ fn Dispute.cut<V: Key + Copy + Owned, I: Copy + Owned, O: Copy + Owned, P: Itera
   max_tries: Int,
 ) -> Cut<V, I, O>? fails E | P.Failure {
   claim if succeeds and result is some(cut) {
-    @is_shown_by(cut.example, run, same, size)
+    @is_met_by(cut.example, run, same, size)
       and cut.example.position == position
       and cut.example.size <= size(old input)
   }
 
-  var best = try @shown_by(input, position, run, same, size)
+  var best = try @run_and_check(input, position, run, same, size)
   var proposals = propose(best.input), tries = 0
   while proposals.next() is some(proposal) {
     if size(proposal) >= best.size { continue }
     if tries >= max_tries { return Cut { example: best, is_finished: false } }
     tries += 1
-    best = @shown_by(proposal, position, run, same, size) else continue
+    best = @run_and_check(proposal, position, run, same, size) else continue
     proposals = propose(best.input)
   }
 
@@ -150,7 +150,7 @@ fn Dispute.cut<V: Key + Copy + Owned, I: Copy + Owned, O: Copy + Owned, P: Itera
 }
 
 // Runs each version once, and returns none unless the input shows the dispute.
-fn Dispute.shown_by<V: Key + Copy + Owned, I: Copy + Owned, O: Copy + Owned, E>(
+fn Dispute.run_and_check<V: Key + Copy + Owned, I: Copy + Owned, O: Copy + Owned, E>(
   self,
   take input: I,
   position: Int,
@@ -159,7 +159,7 @@ fn Dispute.shown_by<V: Key + Copy + Owned, I: Copy + Owned, O: Copy + Owned, E>(
   size: pure fn(I) -> Int,
 ) -> Example<V, I, O>? fails E {
   claim if succeeds and result is some(example) {
-    @is_shown_by(example, run, same, size)
+    @is_met_by(example, run, same, size)
       and example.position == position
       and example.size == size(old input)
   }
@@ -239,15 +239,16 @@ fn put_in_order<V: Key + Copy + Owned, I: Copy + Owned, O: Copy + Owned>(
 spec fn Dispute.stands_for(self, group: Group<V, I, O>, waivers: [Waiver<V, I, O>]) -> Bool {
   @versions == cut_specs.voters(group)
     and @split.is_named_by(@versions, group.camps)
-    and (every kept in @waivers { pattern.follows(@split, @versions, kept.camps) })
+    and (every kept in @waivers { pattern.split_fits(@split, @versions, kept.camps) })
     and every waiver in waivers {
-      if pattern.follows(@split, @versions, waiver.camps) {
+      if pattern.split_fits(@split, @versions, waiver.camps) {
         any kept in @waivers { identical(kept, waiver) }
       }
     }
 }
 
-spec fn Dispute.is_shown_by<V: Key + Copy + Owned, I: Copy + Owned, O: Copy + Owned, E>(
+// The example has real answers, which split this way, and none of these waivers covers it.
+spec fn Dispute.is_met_by<V: Key + Copy + Owned, I: Copy + Owned, O: Copy + Owned, E>(
   self,
   example: Example<V, I, O>,
   run: fn(V, I) -> O fails E,
@@ -259,7 +260,7 @@ spec fn Dispute.is_shown_by<V: Key + Copy + Owned, I: Copy + Owned, O: Copy + Ow
     and @split.size() == @versions.size
     and (every a, one in @versions {
       every b, other in @versions {
-        @split.agree(a, b) == (a == b or cut_specs.agree(example, one, other, same))
+        @split.agree(a, b) == (a == b or cut_specs.answers_match(example, one, other, same))
       }
     })
     and every waiver in @waivers { not waiver.covers(example) }

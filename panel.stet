@@ -141,7 +141,7 @@ internal spec fn Panel.has_at(self, positions: [Int], versions: [V]) -> Bool {
 }
 
 // Two versions agree in the split exactly when one of these camps names them both.
-internal spec fn Panel.splits_into(self, split: Split, camps: [List<V>]) -> Bool {
+internal spec fn Panel.camps_describe(self, split: Split, camps: [List<V>]) -> Bool {
   split.size() == @versions.size and every a, one in @versions {
     every b, other in @versions {
       split.agree(a, b) == any camp in camps { camp.has(one) and camp.has(other) }

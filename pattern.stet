@@ -37,10 +37,11 @@ pub fn Pattern.fits(self, split: Split) -> Bool {
 }
 
 pub spec fn Pattern.stands_for<V: Exact + Equal>(self, versions: [V], camps: [List<V>]) -> Bool {
-  every split: Split { @fits(split) == follows(split, versions, camps) }
+  every split: Split { @fits(split) == split_fits(split, versions, camps) }
 }
 
-pub spec fn follows<V: Exact + Equal>(split: Split, versions: [V], camps: [List<V>]) -> Bool {
+// The split is one that a waiver with these camps is about.
+pub spec fn split_fits<V: Exact + Equal>(split: Split, versions: [V], camps: [List<V>]) -> Bool {
   has_camps(split, versions, camps) and has_no_other_side(split, versions, camps)
 }
 

@@ -31,7 +31,7 @@ pub fn Poll.new<V: Key + Shown + Copy + Owned, I: Copy + Owned, O: Copy + Owned>
   take panel: Panel<V>,
   waivers: [Waiver<V, I, O>] = [],
 ) -> Poll<V, I, O> fails WaiverError {
-  claim succeeds == every waiver in waivers { waiving.is_a_difference(old panel, waiver.camps) }
+  claim succeeds == every waiver in waivers { waiving.are_valid_camps(old panel, waiver.camps) }
   claim if succeeds {
     identical(result.panel, old panel)
       and result.total == 0

@@ -109,7 +109,7 @@ fn group_of<V: Key + Copy + Owned, I: Copy + Owned, O: Copy + Owned>(
   require split.size() == panel.versions.size
 
   claim result.positions == pile.positions and identical(result.smallest, pile.smallest)
-  claim panel.splits_into(split, result.camps)
+  claim panel.camps_describe(split, result.camps)
   claim result.is_judged_as(panel, split.camps(), ballot.judge(panel.families, split.camps()))
   claim (result.verdict is :overlap) == not split.is_transitive()
   claim result.blames_only_losers()
@@ -184,5 +184,5 @@ proof fn naming_keeps_the_split<V: Key + Copy + Owned>(
   require every at, camp in camps { split.is_camp(camp) and panel.has_at(camp, named[at]) }
   require every a in 0..split.size() { split.has_allies_of(a, camps, split.size()) }
 
-  claim panel.splits_into(split, named)
+  claim panel.camps_describe(split, named)
 }

@@ -61,7 +61,7 @@ pub fn compare<V: Key + Shown + Copy + Owned, I: Copy + Owned, O: Copy + Owned, 
 ) -> Report<V, I, O> fails E | WaiverError {
   claim if succeeds { result.total == inputs.size and result.adds_up() }
   claim succeeds
-    == ((every waiver in waivers { waiving.is_a_difference(panel, waiver.camps) })
+    == ((every waiver in waivers { waiving.are_valid_camps(panel, waiver.camps) })
       and every input in inputs {
         every version in panel.versions { run(version, input) succeeds }
       })

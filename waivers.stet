@@ -42,7 +42,7 @@ pub fn Tracked.new<V: Key + Shown + Copy + Owned, I: Copy + Owned, O: Copy + Own
   panel: Panel<V>,
   take waiver: Waiver<V, I, O>,
 ) -> Tracked<V, I, O> fails WaiverError {
-  claim succeeds == is_a_difference(panel, old waiver.camps)
+  claim succeeds == are_valid_camps(panel, old waiver.camps)
   claim if succeeds {
     result.match_count == 0 and result.stands_for(old waiver, panel)
   }
@@ -122,7 +122,8 @@ pub fn apply<V: Key + Copy + Owned, I: Copy + Owned, O: Copy + Owned>(
   is_waived
 }
 
-pub spec fn is_a_difference<V: Key + Copy + Owned>(panel: Panel<V>, camps: [List<V>]) -> Bool {
+// A comparison on this panel doesn't refuse a waiver with these camps.
+pub spec fn are_valid_camps<V: Key + Copy + Owned>(panel: Panel<V>, camps: [List<V>]) -> Bool {
   names_only(panel.versions, camps) and has_two_apart(camps)
 }
 
