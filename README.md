@@ -3,8 +3,10 @@ A Stet package for when you have several versions of a routine and no answer key
 
 Add it to a program with `stet add PATH_TO_THIS_FOLDER team/vote`.
 
-```stet
-import team/vote { Example, Panel, Waiver }
+```stet file=demo/main.stet
+// Puts three word counters to a vote: an old routine, a port of it, and a rewrite.
+
+import team/vote { Example, Panel, Report, Waiver }
 
 type Version = legacy | port | rewrite
 
@@ -29,43 +31,62 @@ fn is_due_to(example: Example<Version, Text, Int>, separator: Str) -> Bool {
     and example.answers[:rewrite] == agreed_count(example.input.replace(separator, " "))
 }
 
-fn main() -> u8 {
-  lines: List<Text> = ["one two", "one  two three", "a  b", "name\tage"]
-  report = vote.compare(
+fn waivers() -> List<Waiver<Version, Text, Int>> {
+  [
+    Waiver {
+      reason: "tabs now separate words",
+      camps: [[:legacy, :port], [:rewrite]],
+      covers: is_due_to(_, "\t"),
+    },
+    Waiver {
+      reason: "so do hyphens",
+      camps: [[:legacy, :port], [:rewrite]],
+      covers: is_due_to(_, "-"),
+    },
+  ]
+}
+
+fn compare_counters(lines: [Text]) -> Report<Version, Text, Int> {
+  vote.compare(
     Panel.new(Version.all, related: [[:legacy, :port]]),
     lines,
     run: count_words,
     same: (a, b) => a == b,
     size: line => line.size,
-    waivers: [
-      Waiver {
-        reason: "tabs now separate words",
-        camps: [[:legacy, :port], [:rewrite]],
-        covers: is_due_to(_, "\t"),
-      },
-    ],
+    waivers: waivers(),
   )
+}
 
+fn main() -> u8 {
+  lines: List<Text> = [
+    "", "one two", "one  two three", "a  b", "name\tage", "well-known", "up\ndown",
+  ]
+  report = compare_counters(lines)
   Console.print("{report}")
   if report.disputed == 0 and report.unused_waivers().is_empty() { 0 } else { 1 }
 }
 ```
 ```text
-4 inputs: 1 agreed, 1 waived, 2 disputed
+7 inputs: 3 agreed, 1 waived, 3 disputed
 
 Disputed on 2 inputs: the likely outlier is port
-  smallest: "a  b" (position 2)
+  smallest: "a  b" (position 3)
   1 vote: legacy = 2, rewrite = 2
   0 votes: port = 3
 
+Disputed on 1 input: it's a tie, so nobody is blamed
+  smallest: "up\ndown" (position 6)
+  1 vote: legacy = 1, port = 1
+  1 vote: rewrite = 2
+
 Waived on 1 input
-  smallest: "name\x09age" (position 3)
+  smallest: "name\x09age" (position 4)
   1 vote: legacy = 1, port = 1
   1 vote: rewrite = 2
 
 Waiver used on 1 input: tabs now separate words
+Unused waiver: so do hyphens
 ```
-demo/main.stet is a longer version, with a tie and an unused waiver.
 
 ## What you supply
 | Argument | What it is |
@@ -78,10 +99,12 @@ demo/main.stet is a longer version, with a tie and an unused waiver.
 
 To put refusals or crashes to the vote, return them as answers, in an optional or a variant. Only do that for a version's own failures. A cancel, a deadline or a lost connection hits every version alike, so as an answer it would pass for agreement. For a panic, `run` can be `(version, line) => unless_it_panics(() => count_words(version, line))`:
 
-```stet
+```stet file=demo/panics.stet
+// Turns a version's panic into the answer none, so that it can be put to the vote.
+
 import tasks
 
-fn unless_it_panics<O: Copy + Owned>(work: concurrent fn() -> O) -> O? {
+pub fn unless_it_panics<O: Copy + Owned>(work: concurrent fn() -> O) -> O? {
   outcome = tasks.isolated(() => some(work())) catch tasks.StopReport { reason: :panic, .. } {
     none
   }
@@ -100,7 +123,9 @@ If the inputs don't fit in memory, make a `Poll.new(panel, waivers)`, call `add(
 ## Leaving versions out of a waiver
 A waiver need only name the versions that it's about. It matches an input when those split among themselves exactly as its camps say, each version that it leaves out *sides with* one that it names, and `covers` returns true. One version sides with another if the two match, and every other version on the panel matches both of them or neither. This waiver, from demo/newcomer.stet, leaves out a fourth version, `fast`:
 
-```stet
+```stet file=demo/newcomer.stet
+// Adds a fourth word counter, which takes either side of a difference that's already accepted.
+
 import team/vote { Example, Panel, Waiver }
 
 type Version = legacy | port | rewrite | fast
@@ -116,23 +141,26 @@ fn agreed_count(line: Text) -> Int? {
   if count_words(:rewrite, line) == count { count } else { none }
 }
 
-// Legacy takes a tab for a letter, and the rewrite takes it for a space. The waiver's camps see to
-// it that port matches legacy, and that fast takes one side or the other.
-fn is_due_to_tabs(example: Example<Version, Text, Int>) -> Bool {
-  example.answers[:legacy] == agreed_count(example.input.replace("\t", "x"))
-    and example.answers[:rewrite] == agreed_count(example.input.replace("\t", " "))
+// Covers a line if legacy took this separator for a letter, and the rewrite took it for a space. To
+// check just one side, or only that the line has one, would hide any other bug on that line.
+fn is_due_to(example: Example<Version, Text, Int>, separator: Str) -> Bool {
+  example.answers[:legacy] == agreed_count(example.input.replace(separator, "x"))
+    and example.answers[:rewrite] == agreed_count(example.input.replace(separator, " "))
+}
+
+// The camps see to it that port matches legacy, and that fast takes one side or the other.
+fn tabs() -> Waiver<Version, Text, Int> {
+  Waiver {
+    reason: "tabs now separate words",
+    camps: [[:legacy, :port], [:rewrite]],
+    covers: is_due_to(_, "\t"),
+  }
 }
 
 fn main() {
   lines: List<Text> = ["one two", "a\tb", "name\tage"]
-  tabs = Waiver<Version, Text, Int> {
-    reason: "tabs now separate words",
-    camps: [[:legacy, :port], [:rewrite]],
-    covers: is_due_to_tabs,
-  }
-
   panel = Panel.new(Version.all)
-  report = vote.compare(panel, lines, count_words, (a, b) => a == b, line => line.size, [tabs])
+  report = vote.compare(panel, lines, count_words, (a, b) => a == b, line => line.size, [tabs()])
   Console.print("{report}")
 }
 ```
@@ -173,7 +201,9 @@ A vote isn't an answer key. Versions that share a bug will agree, or outvote the
 ## Cutting disputed inputs down
 A group's example is one of your own inputs, so it may be long, and it may show only one of the group's bugs. After `compare` or a poll's `report()`, `cut` looks for simpler inputs with the same dispute. This is from demo/escapers.stet:
 
-```stet
+```stet file=demo/escapers.stet
+// Cuts the disputes among three text escapers down to the two bugs that cause them.
+
 import team/vote { Panel }
 
 type Version = legacy | port | rewrite
@@ -247,7 +277,9 @@ Cutting works on one input at a time, and keeps only the findings and their posi
 ## Skipping an input that fails
 Note where each input came from once `add` has succeeded, and fetch through those notes. This is demo/skipping.stet:
 
-```stet
+```stet file=demo/skipping.stet
+// Gives lines to the escapers one at a time, skips one that can't be run, and cuts the disputes.
+
 import team/vote { Findings, Panel, Poll, Report }
 
 type Version = legacy | port | rewrite
@@ -341,6 +373,6 @@ Here is where else the proofs stop:
 - If you have `cut`'s rules proved again for your own program, the prover may not finish when two different `covers` functions serve one type of waiver. One function with different arguments, as in `is_due_to(_, "\t")`, is fine.
 - Indexes and counts are checked at run time where they aren't proved.
 
-These are only tested too: the order of groups, camps, outliers and findings, that each version runs once on each input, that a refusal comes before anything runs, which mistake it names, the memory that cutting needs, the printed text, and this page's `is_due_to`, `is_due_to_tabs`, `unless_it_panics` and `poll_and_cut`.
+These are only tested too: the order of groups, camps, outliers and findings, that each version runs once on each input, that a refusal comes before anything runs, which mistake it names, the memory that cutting needs, the printed text, and this page's `is_due_to`, `unless_it_panics` and `poll_and_cut`.
 
 The tests compare whole reports and each input's status with a plain model, on panels of up to 33 versions, with waivers that leave versions out, and with a `same` that isn't transitive, symmetric or reflexive. They do the same for findings and the runs that led to them, on up to 9 versions. Others try about 70 versions, 300 waivers and a million inputs, and cut 100,000 characters or items.

@@ -15,22 +15,25 @@ fn agreed_count(line: Text) -> Int? {
   if count_words(:rewrite, line) == count { count } else { none }
 }
 
-// Legacy takes a tab for a letter, and the rewrite takes it for a space. The waiver's camps see to
-// it that port matches legacy, and that fast takes one side or the other.
-fn is_due_to_tabs(example: Example<Version, Text, Int>) -> Bool {
-  example.answers[:legacy] == agreed_count(example.input.replace("\t", "x"))
-    and example.answers[:rewrite] == agreed_count(example.input.replace("\t", " "))
+// Covers a line if legacy took this separator for a letter, and the rewrite took it for a space. To
+// check just one side, or only that the line has one, would hide any other bug on that line.
+fn is_due_to(example: Example<Version, Text, Int>, separator: Str) -> Bool {
+  example.answers[:legacy] == agreed_count(example.input.replace(separator, "x"))
+    and example.answers[:rewrite] == agreed_count(example.input.replace(separator, " "))
+}
+
+// The camps see to it that port matches legacy, and that fast takes one side or the other.
+fn tabs() -> Waiver<Version, Text, Int> {
+  Waiver {
+    reason: "tabs now separate words",
+    camps: [[:legacy, :port], [:rewrite]],
+    covers: is_due_to(_, "\t"),
+  }
 }
 
 fn main() {
   lines: List<Text> = ["one two", "a\tb", "name\tage"]
-  tabs = Waiver<Version, Text, Int> {
-    reason: "tabs now separate words",
-    camps: [[:legacy, :port], [:rewrite]],
-    covers: is_due_to_tabs,
-  }
-
   panel = Panel.new(Version.all)
-  report = vote.compare(panel, lines, count_words, (a, b) => a == b, line => line.size, [tabs])
+  report = vote.compare(panel, lines, count_words, (a, b) => a == b, line => line.size, [tabs()])
   Console.print("{report}")
 }

@@ -24,13 +24,7 @@ test "one waiver accounts for both of the sides that the newcomer takes" {
 
 test "the waiver accepts the rewrite's right count, and no third answer from the newcomer" {
   (rewrite, fast) = (each(0..5), each(0..5))
-  tabs = Waiver<Version, Text, Int> {
-    reason: "tabs",
-    camps: [[:legacy, :port], [:rewrite]],
-    covers: is_due_to_tabs,
-  }
-
-  var poll = vote.Poll.new(Panel.new(Version.all), [tabs])
+  var poll = vote.Poll.new(Panel.new(Version.all), [tabs()])
   answers = [1, 1, rewrite, fast]
   status =
     poll.add("a\tb", (version, _) => answers[Int(version)], (a, b) => a == b, line => line.size)
@@ -52,6 +46,6 @@ test "the waiver covers the right count on each side, and no other" (
     answers =
       Map.of(Version.all, version => (version, if version == :rewrite { rewrite } else { legacy }))
     example = Example<Version, Text, Int> { position: 0, size: line.size, input: line, answers }
-    expect is_due_to_tabs(example) == (legacy == old_count and rewrite == new_count)
+    expect is_due_to(example, "\t") == (legacy == old_count and rewrite == new_count)
   }
 }

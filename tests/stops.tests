@@ -4,19 +4,9 @@ import runtime
 import sim
 import tasks
 import vote { Report }
+import ../demo/panics { unless_it_panics }
 import ./helpers { Version, strangers }
 import ./rows { answer }
-
-// README.md gives this way to compare versions that may panic.
-fn unless_it_panics<O: Copy + Owned>(work: concurrent fn() -> O) -> O? {
-  outcome = tasks.isolated(() => some(work())) catch tasks.StopReport { reason: :panic, .. } {
-    none
-  }
-
-  // A cancel or a deadline can make every version panic alike, which would pass for agreement.
-  if tasks.is_canceled() { fail NoAnswer {} }
-  outcome
-}
 
 fn compare_guarded(
   rows: [Text],
