@@ -56,16 +56,27 @@ test "the waiver for tabs accepts the right count and no other" {
   expect is_due_to(example, "\t") == (count == 3)
 }
 
+// Each choice of one or more versions.
+const choices_of_versions: List<List<Version>> = [
+  [:legacy],
+  [:port],
+  [:rewrite],
+  [:legacy, :port],
+  [:legacy, :rewrite],
+  [:port, :rewrite],
+  [:legacy, :port, :rewrite],
+]
+
 test "no waiver hides a wrong count, whichever versions give it" (gaps: List<Gap>, error: u16) {
   line = "a" + gaps.map(gap => "{gap.text}a").join("")
   lines = [line, line + "\ta", line + "-a"]
-  for wrong in 1..8 {
-    // Each bit of `wrong` stands for a version.
+  excess = Int(error) + 1
+  for wrong in choices_of_versions {
     report = vote.compare(
       Panel.new(Version.all),
       lines,
       run: (version, one) => count_words(version, one)
-        + ((wrong >> Int(version)) & 1) * (Int(error) + 1),
+        + if wrong.has(version) { excess } else { 0 },
       same: (a, b) => a == b,
       size: one => one.size,
       waivers: waivers(),
@@ -73,7 +84,7 @@ test "no waiver hides a wrong count, whichever versions give it" (gaps: List<Gap
 
     // If the rewrite alone counts one more word for each hyphen, that's an accepted difference.
     accepted = lines.count(one => {
-      wrong == 4 and one.count("-") == Int(error) + 1 and not one.has('\t') and not one.has('\n')
+      wrong == [:rewrite] and one.count("-") == excess and not one.has('\t') and not one.has('\n')
     })
 
     expect report.waivers.map(waiver => waiver.match_count) == [0, accepted]
