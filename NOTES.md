@@ -18,7 +18,7 @@ None.
 12. Every sample waiver, in README.md and in the demos, checks the answers on both sides.
 
 ## Other rules
-- Groups are listed in the order that they were first seen, and positions count from 0.
+- Groups are listed in the order that they were first seen.
 - Camps, their members and the outliers follow the panel's order, which never changes who is blamed.
 - A waiver's camps may overlap, to accept a chain of near misses.
 - An input that's given twice is counted twice.

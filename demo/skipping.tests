@@ -1,6 +1,32 @@
-import system { FakeStdout }
+import system { FakeLog, FakeStdout }
 
 with Console = FakeStdout.new()
+
+test "the demo says which line it skipped, and finds both bugs" {
+  var stdout = FakeStdout.new()
+  code = with Console = edit stdout, Log = FakeLog.new() { main() }
+  expect code == 0
+  expect stdout.out.utf8_lossy() == """
+    skipped line 1: BAD
+    4 inputs: 1 agreed, 0 waived, 3 disputed
+
+    Disputed on 3 inputs: the likely outlier is port
+      smallest: "R&D" (position 0)
+      2 votes: legacy = "R&amp;D", rewrite = "R&amp;D"
+      1 vote: port = "R&ampD"
+
+    1 disputed group: 2 findings
+
+    Disputed on 3 inputs: the likely outlier is port
+      finding: "&" (positions 0, 3)
+        2 votes: legacy = "&amp;", rewrite = "&amp;"
+        1 vote: port = "&amp"
+      finding: "]]>" (position 2)
+        2 votes: legacy = "]]&gt;", rewrite = "]]&gt;"
+        1 vote: port = "]]>"
+
+    """
+}
 
 test "all three disputes are cut after a line is skipped" {
   (report, findings) = poll_and_cut(["R&D", "BAD", "plain", "a[b[0]]> 1", "x & y"])

@@ -1,6 +1,6 @@
 #!/bin/sh
-# Checks that each sample in README.md is the demo that it names. Then runs the programs as someone
-# who copied them would, and checks that they print what the page shows.
+# Checks that each sample in README.md is copied from the demo that it names. Then runs the whole
+# programs as someone who copied them would, and checks that they print what the page shows.
 set -eu
 
 package=$PWD
@@ -29,7 +29,11 @@ awk '
 as_caller() { sed 's|^import vote |import team/vote |' "$package/demo/$1.stet"; }
 
 for code in *.code; do
-  as_caller "${code%.code}" | diff - "$code"
+  name=${code%.code}
+  case $(as_caller "$name") in
+    *"$(cat "$code")"*) ;;
+    *) echo "README.md's sample isn't in demo/$name.stet"; exit 1 ;;
+  esac
 done
 
 stet new caller tool empty > /dev/null
