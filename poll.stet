@@ -10,8 +10,8 @@ import ./waivers as waiving { Tracked, Waiver, WaiverError }
 
 pub type Status = agreed | waived | disputed
 
-// A comparison that takes its inputs one at a time, for when they don't all fit in memory. Other
-// modules can read its fields so that `compare` can prove its claims.
+// A comparison that takes its inputs one at a time, for when they don't all fit in memory. Its
+// fields can be read inside the package, since `compare`'s proof needs them.
 pub type Poll<V: Key + Copy + Owned, I: Copy + Owned, O: Copy + Owned> {
   internal readonly panel: Panel<V>,
   internal readonly waivers: List<Tracked<V, I, O>>,
